@@ -1,0 +1,18 @@
+# Notes
+
+## Open questions about the spec
+- **Who wins when two clashing filings have the same date?** The spec doesn't say, and the register mustn't depend on the workers. Today the file name that sorts first, byte by byte, wins. So whoever names the files decides a tie.
+- **Is channel 21 in one band the same as channel 21 in another?** Today it isn't: channels are numbered within a band, since the spec gives a pair only one band's distance.
+- **What are the coordination distances?** The spec gives none, so the auditor supplies them in a table.
+- **Where does a filing's region come from?** The spec asks for a tally by region, but doesn't list one among a filing's fields. Today each filing states it.
+- **What becomes of a filing that can't be read?** It can't be admitted, a rejection has to name a holding, and leaving it out could give its channel to a later filing. So today the audit lists every such file and writes nothing.
+- **Do earlier quarters' holdings count?** Today the index starts empty. To have them count, put their filings in the folder too.
+- **Does a rejection name one holding or all of them?** Today it names every earlier admitted holding that it clashes with, which meets either reading.
+
+## Rules that must always hold
+1. Two areas count as far enough apart exactly when the squared distance between their sites exceeds the square of the two radii plus the coordination distance.
+2. No two admitted holdings on one channel are too close, at any moment of an audit.
+3. The register is what admitting the filings one by one in date order would give, whatever order the workers finish in.
+4. Every filing appears exactly once, either admitted or rejected.
+5. Every rejection names a holding that is still admitted, was filed before it, and clashes with it.
+6. The register, the rejections and the tally appear together or not at all, and never replace anyone's files.
