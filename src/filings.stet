@@ -1,0 +1,23 @@
+// A licence filing, and the rules that compare two of them.
+import time
+import ./separation { Area, Metres, are_separated }
+
+pub data Band { name: Text, coordination_distance: Metres }
+
+pub type ChannelNumber = Int where it >= 0
+
+// Channels are numbered within their band.
+pub data Channel { band: Band, number: ChannelNumber }
+
+// `name` is the name of the filing's file, so no two filings of one audit have the same.
+pub data Filing { name: Text, region: Text, channel: Channel, area: Area, filed: time.Date }
+
+// Returns true if this filing would win a clash with `other`.
+pub fn Filing.precedes(self, other: Filing) -> Bool {
+  if @filed == other.filed { @name < other.name } else { @filed < other.filed }
+}
+
+// Returns true if the two couldn't both hold this filing's channel.
+pub fn Filing.is_too_close_to(self, other: Filing) -> Bool {
+  not are_separated(@area, other.area, @channel.band.coordination_distance)
+}

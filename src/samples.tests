@@ -1,0 +1,17 @@
+// Filings for the tests to share.
+import time
+import ./filings { Band, Channel, Filing }
+import ./separation { Area, Site }
+
+pub fn january(day: Int) -> time.Date { time.Date.of(2027, 1, day) else panic("a day in January") }
+
+// Two of these clash if their eastings are at most 30 m apart.
+pub fn filing_at(name: Str, easting: Int, day: Int) -> Filing {
+  Filing {
+    name,
+    region: "North",
+    channel: Channel { band: Band { name: "UHF", coordination_distance: 10 }, number: 21 },
+    area: Area { site: Site { easting, northing: 0 }, radius: 10 },
+    filed: january(day),
+  }
+}
