@@ -4,10 +4,9 @@ import ./filings { Filing }
 
 // `filings` is in order of precedence, and `is_admitted` has an item for each. Rejected filings
 // are kept, since one gets the channel after all if the holding in its way is evicted.
-pub type Contest {
-  pub readonly filings: List<Filing> = [],
-  pub readonly is_admitted: List<Bool> = [],
-}
+pub type Contest { pub readonly filings: List<Filing>, pub readonly is_admitted: List<Bool> }
+
+pub fn Contest.new() -> Contest { Contest { filings: [], is_admitted: [] } }
 
 // Returns true if `filing` is admitted for now. An earlier one that arrives later may evict it.
 pub fn Contest.enter(edit self, take filing: Filing) -> Bool {

@@ -1,0 +1,66 @@
+// A slow, plain version of the audit, written from the spec's words, and generated filings for it.
+// It calls none of the program's functions.
+import ./contest { Decision }
+import ./filings { Band, Channel, Filing }
+import ./samples { january }
+import ./separation { Area, Site }
+
+pub fn clash(a: Filing, b: Filing) -> Bool {
+  if a.channel.band.name != b.channel.band.name { return false }
+  if a.channel.number != b.channel.number { return false }
+  east = a.area.site.easting - b.area.site.easting
+  north = a.area.site.northing - b.area.site.northing
+  reach = a.area.radius + b.area.radius + a.channel.band.coordination_distance
+  east * east + north * north <= reach * reach
+}
+
+pub fn admit_one_by_one(filings: [Filing]) -> List<Decision> {
+  var register = List<Filing>(), decisions = List<Decision>()
+  for filing in filings.sorted_by(each_filing => "{each_filing.filed} {each_filing.name}") {
+    clashes = register.filter(holding => clash(holding, filing)).map(holding => copy holding.name)
+    if clashes.is_empty() { register.push(filing) }
+    decisions.push(Decision { filing, clashes })
+  }
+
+  decisions
+}
+
+// The world is small, so that ties, exact gaps and chains of evictions are common.
+type Coordinate = Int where -6 <= it <= 6
+type Radius = Int where 0 <= it <= 2
+type Day = Int where 1 <= it <= 5
+
+table SampleChannel | band: Str | distance: Size | number: Size {
+  uhf_21            | "UHF"     | 2              | 21
+  uhf_22            | "UHF"     | 2              | 22
+  vhf_21            | "VHF"     | 0              | 21
+}
+
+pub data Draft {
+  channel: SampleChannel,
+  easting: Coordinate,
+  northing: Coordinate,
+  radius: Radius,
+  day: Day,
+  is_northern: Bool,
+}
+
+// The names are all different, and their order isn't that of the list.
+pub fn filings_from(drafts: [Draft]) -> List<Filing> {
+  List.filled_by(drafts.size, i => {
+    draft = drafts[i]
+    Filing {
+      name: "{i * 7 % 5}-{i}",
+      region: if draft.is_northern { "North" } else { "South" },
+      channel: Channel {
+        band: Band { name: draft.channel.band, coordination_distance: draft.channel.distance },
+        number: draft.channel.number,
+      },
+      area: Area {
+        site: Site { easting: draft.easting, northing: draft.northing },
+        radius: draft.radius,
+      },
+      filed: january(draft.day),
+    }
+  })
+}

@@ -1,0 +1,21 @@
+// The occupancy index, which says who holds each channel.
+import ./contest { Contest, Decision }
+import ./filings { Channel, Filing }
+
+pub type Index { pub readonly contests: Map<Channel, Contest> }
+
+pub fn Index.new() -> Index { Index { contests: Map() } }
+
+// Returns true if `filing` is admitted for now. An earlier one that arrives later may evict it.
+pub fn Index.submit(edit self, take filing: Filing) -> Bool {
+  edit contest = @contests.get_or_insert(filing.channel, Contest.new())
+  contest.enter(filing)
+}
+
+// Returns a decision for each filing, in order of precedence.
+pub fn Index.decisions(self) -> List<Decision> {
+  var decisions = List<Decision>()
+  for _, contest in @contests { decisions.append(contest.decisions()) }
+  decisions.sort_with((a, b) => a.filing.precedes(b.filing))
+  decisions
+}

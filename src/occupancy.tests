@@ -1,0 +1,38 @@
+import random
+import ./filings { Band }
+import ./model { Draft, admit_one_by_one, filings_from }
+import ./samples { filing_at }
+
+test "only filings for the same band and number clash" {
+  first = filing_at("first", 0, day: 1)
+  var other_number = filing_at("other number", 0, day: 2)
+  other_number.channel.number = 22
+  var other_band = filing_at("other band", 0, day: 2)
+  other_band.channel.band = Band { name: "VHF", coordination_distance: 10 }
+
+  var index = Index.new()
+  expect index.submit(first) and index.submit(other_number) and index.submit(other_band)
+  expect not index.submit(filing_at("same channel", 0, day: 2))
+}
+
+test "after each arrival, the index is what date order would give" (drafts: List<Draft>) {
+  filings = filings_from(drafts)
+  var index = Index.new()
+  for arrived, filing in filings {
+    is_admitted = index.submit(filing)
+    expected = admit_one_by_one(filings[..arrived + 1])
+    expect index.decisions() == expected
+    expect is_admitted == expected.has(Decision { filing, clashes: [] })
+  }
+}
+
+test "a crowded channel ends the same in any order of arrival" {
+  var rng = random.new(each(0..20))
+  var filings = List.filled_by(200, i => filing_at("f{i}", rng.below(1_500), 1 + rng.below(31)))
+  expected = admit_one_by_one(filings)
+  rng.shuffle(edit filings)
+
+  var index = Index.new()
+  for filing in filings { _ = index.submit(filing) }
+  expect index.decisions() == expected
+}
