@@ -1,0 +1,67 @@
+// Reads the auditor's table of bands, and the filings.
+import csv
+import json { Json }
+import time
+import unicode
+import ./filings { Band, Channel, ChannelNumber, Filing }
+import ./separation { Area, Metres, Site }
+
+// Why a file can't be used, in words for the auditor.
+pub data Invalid { reason: Text }
+
+// A stray space would otherwise split a region's tally in two.
+type Name = Text
+  where not it.is_empty() and unicode.trim(it) == it, "can't be blank, or start or end with a space"
+
+data BandRow { band: Name, coordination_distance: Metres }
+BandRow is csv.Csv
+
+pub type Bands { distances: Map<Text, Metres> }
+
+pub fn parse_bands(text: Str) -> Bands {
+  rows = csv.decode<BandRow>(text, ',', csv.RecordOptions { trim_cells: true }) catch e {
+    fail Invalid { reason: "{e}" }
+  }
+
+  var distances = Map<Text, Metres>()
+  for row in rows {
+    if distances.has(row.band) {
+      fail Invalid { reason: "the band {json.quote(row.band)} is listed twice" }
+    }
+
+    distances[row.band] = row.coordination_distance
+  }
+
+  Bands { distances }
+}
+
+// Other fields, such as the licensee's name, are no concern of the audit, and are skipped.
+data Form is Json {
+  region: Name,
+  band: Text,
+  channel: ChannelNumber,
+  easting: Int,
+  northing: Int,
+  radius: Metres,
+  filed: time.Date,
+}
+
+pub fn parse_filing(name: Str, contents: [u8], bands: Bands) -> Filing {
+  form = json.decode<Form>(contents) catch e { fail Invalid { reason: "{e}" } }
+  coordination_distance = bands.distances.get(form.band)
+    else fail Invalid { reason: "the band {json.quote(form.band)} isn't in the table of bands" }
+
+  Filing {
+    name,
+    region: form.region,
+    channel: Channel {
+      band: Band { name: form.band, coordination_distance },
+      number: form.channel,
+    },
+    area: Area {
+      site: Site { easting: form.easting, northing: form.northing },
+      radius: form.radius,
+    },
+    filed: form.filed,
+  }
+}

@@ -1,0 +1,56 @@
+import ./samples { january }
+
+const table_text = "band,coordination_distance\nVHF,5\nUHF, 10\n"
+const form = """
+  \{"region": "North", "band": "UHF", "channel": 21, "easting": -3, "northing": 4,
+   "radius": 500, "filed": "2027-01-06", "licensee": "Radio Ness"}
+  """
+
+fn problem_with(from: Str, to: Str) -> Text {
+  _ = parse_filing("f", form.replace(from, to), parse_bands(table_text)) catch e { return e.reason }
+  "none"
+}
+
+fn table_problem(text: Str) -> Text {
+  _ = parse_bands(text) catch e { return e.reason }
+  "none"
+}
+
+test "a filing gets its band's distance from the table" {
+  expect parse_filing("f", form, parse_bands(table_text)) == Filing {
+    name: "f",
+    region: "North",
+    channel: Channel { band: Band { name: "UHF", coordination_distance: 10 }, number: 21 },
+    area: Area { site: Site { easting: -3, northing: 4 }, radius: 500 },
+    filed: january(6),
+  }
+}
+
+test "a filing is refused with the field at fault" {
+  expect problem_with("500", "-1") == `"radius": must be at least 0`
+  expect problem_with("500", "0.5") == `"radius": must be a whole number`
+  expect problem_with("500", "99999999999999999999") == `"radius": is out of range`
+  expect problem_with("radius", "range") == `"radius": is needed`
+  expect problem_with(`"licensee": "Radio Ness"`, `"radius": 1`) == `"radius": appears twice`
+  expect problem_with("21", "-1") == `"channel": must be at least 0`
+  expect problem_with("UHF", "uhf") == `the band "uhf" isn't in the table of bands`
+  expect problem_with("01-06", "02-30") == `"filed": must be a date, such as 2026-01-02`
+  expect problem_with("North", each("", "North ", "\u{a0}North"))
+    == `"region": can't be blank, or start or end with a space`
+  expect problem_with("}", "") == "must be JSON, but ends too soon"
+}
+
+test "a table of bands has to give each band one distance" {
+  header = "band,coordination_distance\n"
+  expect table_problem("{header}A,1\nA,2") == `the band "A" is listed twice`
+  expect table_problem("{header}A,-1") == "coordination_distance: must be at least 0, on line 2"
+  expect table_problem("") == "band: there's no column with this name, on line 1"
+}
+
+test "a damaged filing is read or refused, and never panics" (position: u16, new_byte: u8?) {
+  var contents = copy form.bytes
+  at = Int(position) % contents.size
+  if new_byte is some(byte) { contents[at] = byte } else { contents.truncate(at) }
+  _ = parse_filing("f", contents, parse_bands(table_text)) catch Invalid(_) { return }
+  expect new_byte is not none
+}
