@@ -1,0 +1,40 @@
+// The one task that owns the occupancy index, and the call by which workers reach it.
+import tasks
+import server/mailbox
+import ./filings { Filing }
+import ./occupancy { Index }
+
+// It's locked because the workers run on several cores.
+pub locked port Admissions = mailbox.Mailbox<Filing, Bool>
+
+// Returns true if `filing` is admitted for now. An earlier one that arrives later may evict it.
+pub fn submit(take filing: Filing) -> Bool { mailbox.call(Admissions, filing) }
+
+// Runs `workers` beside the owner, and returns their result with the final index. The owner shows
+// the index to `watch` after each call, so that tests can see it partway.
+pub fn with_owner<R: Owned, E>(
+  workers: fn() -> R fails E,
+  watch: concurrent fn(Index) = watch_nothing,
+) -> (R, Index) {
+  tasks.all(
+    () => {
+      result = workers()
+      Admissions.close()
+      result
+    },
+    () => own_index(watch),
+  )
+}
+
+pub fn watch_nothing(_index: Index) {}
+
+fn own_index(watch: concurrent fn(Index)) -> Index {
+  var index = Index.new()
+  mailbox.serve(Admissions, filing => {
+    is_admitted = index.submit(filing)
+    watch(index)
+    is_admitted
+  })
+
+  index
+}
