@@ -31,9 +31,9 @@ type Radius = Int where 0 <= it <= 2
 type Day = Int where 1 <= it <= 5
 
 table SampleChannel | band: Str | distance: Size | number: Size {
-  uhf_21            | "UHF"     | 2              | 21
-  uhf_22            | "UHF"     | 2              | 22
-  vhf_21            | "VHF"     | 0              | 21
+  low_21            | "Low"     | 2              | 21
+  low_22            | "Low"     | 2              | 22
+  high_21           | "High"    | 0              | 21
 }
 
 pub data Draft {

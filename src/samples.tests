@@ -15,3 +15,14 @@ pub fn filing_at(name: Str, easting: Int, day: Int) -> Filing {
     filed: january(day),
   }
 }
+
+pub const band_table = "band,coordination_distance\nUHF,10\nLow,2\nHigh,0\n"
+
+// The contents of the filing's file.
+pub fn form_of(filing: Filing) -> Text {
+  """
+    \{"region": "{filing.region}", "band": "{filing.channel.band.name}",
+     "channel": {filing.channel.number}, "radius": {filing.area.radius}, "filed": "{filing.filed}",
+     "easting": {filing.area.site.easting}, "northing": {filing.area.site.northing}}
+    """
+}
