@@ -1,0 +1,90 @@
+#!/usr/bin/env python3
+"""Audits large folders with the built program, $PROGRAM, and compares the reports with a plain
+audit's. Each folder is audited on one core and on all of them."""
+import collections
+import csv
+import datetime
+import json
+import os
+import random
+import subprocess
+import time
+
+DISTANCES = {"FM": 20_000, "UHF": 8_000, "PMR": 0}
+
+
+def filing(easting, northing, radius, day, band="PMR", channel=1, region="North"):
+    filed = datetime.date(2000, 1, 1) + datetime.timedelta(days=day)
+    return dict(region=region, band=band, channel=channel, easting=easting, northing=northing,
+                radius=radius, filed=str(filed))
+
+
+def quarter(size, rng):
+    """Filings from all over the country, on many channels."""
+    return [
+        filing(rng.randrange(700_000), rng.randrange(1_300_000), rng.randrange(60_000),
+               rng.randrange(90), rng.choice(list(DISTANCES)), rng.randrange(20),
+               f"Region {rng.randrange(12)}")
+        for _ in range(size)
+    ]
+
+
+def chain(size):
+    """Each filing clashes with the next, and is dated after it. Taken in order of their names,
+    each would overturn every decision so far."""
+    return [filing(20 * i, 0, 10, size - i) for i in range(size)]
+
+
+def pile(size):
+    """Every filing clashes with every other."""
+    return [filing(i, 0, size, size - i) for i in range(size)]
+
+
+def clash(a, b):
+    reach = a["radius"] + b["radius"] + DISTANCES[a["band"]]
+    return (a["easting"] - b["easting"]) ** 2 + (a["northing"] - b["northing"]) ** 2 <= reach ** 2
+
+
+def plain_audit(filings):
+    holdings = collections.defaultdict(list)
+    counts = collections.defaultdict(lambda: [0, 0, 0])
+    register, rejections = [], []
+    for name, new in sorted(filings.items(), key=lambda item: (item[1]["filed"], item[0])):
+        on_channel = holdings[new["band"], new["channel"]]
+        clashes = [other for other in on_channel if clash(filings[other], new)]
+        row = [name] + [str(value) for value in new.values()]
+        counts[new["region"]][0] += 1
+        counts[new["region"]][2 if clashes else 1] += 1
+        if clashes:
+            rejections.append(row + [" / ".join(clashes)])
+        else:
+            on_channel.append(name)
+            register.append(row)
+    tally = [[region] + [str(n) for n in counts[region]] for region in sorted(counts)]
+    return dict(register=register, rejections=rejections, tally=tally)
+
+
+def check(folder, forms):
+    filings = {f"{i:06}.json": form for i, form in enumerate(forms)}
+    os.mkdir(folder)
+    for name, form in filings.items():
+        with open(f"{folder}/{name}", "w") as file:
+            json.dump(form, file)
+    expected = plain_audit(filings)
+
+    for cores, settings in [("one", {"STET_CORES": "1"}), ("all", {})]:
+        out = f"{folder}-{cores}"
+        started = time.monotonic()
+        subprocess.run([os.environ["PROGRAM"], folder, "--bands", "bands.csv", "--out", out],
+                       env={**os.environ, **settings}, check=True, timeout=60)
+        print(f"{out}: {time.monotonic() - started:.2f} s", flush=True)
+        for report, rows in expected.items():
+            with open(f"{out}/{report}.csv", newline="") as file:
+                assert list(csv.reader(file))[1:] == rows, f"{out}/{report}.csv is wrong"
+
+
+with open("bands.csv", "w", newline="") as bands:
+    csv.writer(bands).writerows([("band", "coordination_distance"), *DISTANCES.items()])
+check("quarter", quarter(20_000, random.Random(1)))
+check("pile", pile(5_000))
+check("chain", chain(5_000))
