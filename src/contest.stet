@@ -1,27 +1,51 @@
 // The filings for one channel, and which of them hold it. Filings may arrive in any order, and
 // after each one the holdings are those that date order would give.
-import ./filings { Filing }
+import ./filings { Filing, comes_first, too_close }
 
-// `filings` is in order of precedence, and `is_admitted` has an item for each. Rejected filings
-// are kept, since one gets the channel after all if the holding in its way is evicted.
+// Rejected filings are kept, since one gets the channel after all if the holding in its way is
+// evicted.
 pub type Contest { pub readonly filings: List<Filing>, pub readonly is_admitted: List<Bool> }
+  claim @is_admitted.size == @filings.size
+  claim in_date_order(@filings)
+  claim every place in 0..@filings.size { is_settled(@filings, @is_admitted, place) }
+
+pub spec fn in_date_order(filings: [Filing]) -> Bool {
+  every later in 0..filings.size {
+    every earlier in 0..later { not comes_first(filings[later], filings[earlier]) }
+  }
+}
+
+// A filing is admitted exactly if no earlier holding is too close to it.
+pub spec fn is_settled(filings: [Filing], is_admitted: [Bool], place: Int) -> Bool {
+  0 <= place < filings.size == is_admitted.size
+    and is_admitted[place] == every earlier in 0..place {
+      not (is_admitted[earlier] and too_close(filings[earlier], filings[place]))
+    }
+}
 
 pub fn Contest.new() -> Contest { Contest { filings: [], is_admitted: [] } }
 
 // Returns true if `filing` is admitted for now. An earlier one that arrives later may evict it.
 pub fn Contest.enter(edit self, take filing: Filing) -> Bool {
+  // No filing is lost or repeated.
+  claim is_permutation(@filings, old @filings + [old filing])
+
   place = @filings.partition_point(other => other.precedes(filing))
   @filings.insert(place, filing)
   @is_admitted.insert(place, false)
   if is_blocked(@filings, @is_admitted, place) { return false }
 
-  @is_admitted[place] = true
-  review_after(@filings, edit @is_admitted, place)
+  admit(@filings, edit @is_admitted, place)
   true
 }
 
 // Returns true if an earlier holding is too close to the filing at `place`.
 fn is_blocked(filings: [Filing], is_admitted: [Bool], place: Size) -> Bool {
+  require place < filings.size == is_admitted.size
+  claim result == any earlier in 0..place {
+    is_admitted[earlier] and too_close(filings[earlier], filings[place])
+  }
+
   for earlier in 0..place {
     if is_admitted[earlier] and filings[earlier].is_too_close_to(filings[place]) { return true }
   }
@@ -29,12 +53,38 @@ fn is_blocked(filings: [Filing], is_admitted: [Bool], place: Size) -> Bool {
   false
 }
 
-// Passes on the effects of admitting `newcomer`. It evicts later holdings, which frees filings that
+// Admits `newcomer`, and passes on the effects. It evicts later holdings, which frees filings that
 // they had blocked, which may evict others in turn. A filing only affects those after it, so one
 // pass settles them all.
-fn review_after(filings: [Filing], edit is_admitted: [Bool], newcomer: Size) {
+fn admit(filings: [Filing], edit is_admitted: [Bool], newcomer: Size) {
+  require newcomer < filings.size == is_admitted.size
+  proved require not is_admitted[newcomer]
+  proved require every earlier in 0..newcomer {
+    not (is_admitted[earlier] and too_close(filings[earlier], filings[newcomer]))
+  }
+
+  proved require every place in 0..filings.size {
+    place == newcomer or is_settled(filings, is_admitted, place)
+  }
+
+  claim every place in 0..filings.size { is_settled(filings, is_admitted, place) }
+
+  spec before = is_admitted
+  is_admitted[newcomer] = true
   var admitted: List<Size> = [newcomer], evicted = List<Size>()
   for place in newcomer + 1..filings.size {
+    invariant every done in 0..place { is_settled(filings, is_admitted, done) }
+    invariant every ahead in place..filings.size { is_admitted[ahead] == before[ahead] }
+    invariant every done in admitted { done < place and is_admitted[done] }
+    invariant every done in evicted { done < place }
+    invariant every done in 0..place {
+      if is_admitted[done] and not before[done] { admitted.has(done) }
+    }
+
+    invariant every done in 0..place {
+      if before[done] and not is_admitted[done] { evicted.has(done) }
+    }
+
     if is_admitted[place] {
       if is_near_any(filings, admitted, place) {
         is_admitted[place] = false
@@ -48,6 +98,9 @@ fn review_after(filings: [Filing], edit is_admitted: [Bool], newcomer: Size) {
 }
 
 fn is_near_any(filings: [Filing], others: [Size], place: Size) -> Bool {
+  proved require place < filings.size and every other in others { other < filings.size }
+  claim result == any other in others { too_close(filings[other], filings[place]) }
+
   others.any(other => filings[other].is_too_close_to(filings[place]))
 }
 

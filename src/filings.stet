@@ -1,6 +1,6 @@
 // A licence filing, and the rules that compare two of them.
 import time
-import ./separation { Area, Metres, are_separated }
+import ./separation { Area, Metres, are_separated, is_far_enough }
 
 pub data Band { name: Text, coordination_distance: Metres }
 
@@ -12,12 +12,25 @@ pub data Channel { band: Band, number: ChannelNumber }
 // `name` is the name of the filing's file, so no two filings of one audit have the same.
 pub data Filing { name: Text, region: Text, channel: Channel, area: Area, filed: time.Date }
 
+// The earlier date wins, and the name settles a tie.
+pub spec fn comes_first(a: Filing, b: Filing) -> Bool {
+  a.filed < b.filed or (a.filed == b.filed and a.name < b.name)
+}
+
+pub spec fn too_close(a: Filing, b: Filing) -> Bool {
+  not is_far_enough(a.area, b.area, a.channel.band.coordination_distance)
+}
+
 // Returns true if this filing would win a clash with `other`.
 pub fn Filing.precedes(self, other: Filing) -> Bool {
+  claim result == comes_first(self, other)
+
   if @filed == other.filed { @name < other.name } else { @filed < other.filed }
 }
 
 // Returns true if the two couldn't both hold this filing's channel.
 pub fn Filing.is_too_close_to(self, other: Filing) -> Bool {
+  claim result == too_close(self, other)
+
   not are_separated(@area, other.area, @channel.band.coordination_distance)
 }
