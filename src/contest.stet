@@ -112,6 +112,14 @@ pub fn Decision.is_admitted(self) -> Bool { @clashes.is_empty() }
 
 // Returns a decision for each filing, in order of precedence.
 pub fn Contest.decisions(self) -> List<Decision> {
+  claim result.size == @filings.size
+  claim every place in 0..@filings.size {
+    result[place].filing == @filings[place] and result[place].is_admitted() == @is_admitted[place]
+  }
+
+  // A rejection names only earlier holdings that are too close, and it names them all.
+  claim every place in 0..@filings.size { names_its_clashes(self, place, result[place].clashes) }
+
   var decisions = List<Decision>()
   for place, filing in @filings {
     decisions.push(Decision { filing, clashes: @clashes_of(place) })
@@ -120,10 +128,33 @@ pub fn Contest.decisions(self) -> List<Decision> {
   decisions
 }
 
+pub spec fn names_its_clashes(contest: Contest, place: Int, names: [Text]) -> Bool {
+  (every name in names {
+    any earlier in 0..place {
+      blocks(contest, earlier, place) and contest.filings[earlier].name == name
+    }
+  })
+    and every earlier in 0..place {
+      if blocks(contest, earlier, place) { names.has(contest.filings[earlier].name) }
+    }
+}
+
+pub spec fn blocks(contest: Contest, earlier: Int, place: Int) -> Bool {
+  0 <= earlier < place < contest.filings.size
+    and contest.is_admitted[earlier]
+    and too_close(contest.filings[earlier], contest.filings[place])
+}
+
 fn Contest.clashes_of(self, place: Size) -> List<Text> {
+  require place < @filings.size
+  claim result.is_empty() == @is_admitted[place]
+  claim names_its_clashes(self, place, result)
+
   var names = List<Text>()
   if @is_admitted[place] { return names }
   for earlier in 0..place {
+    invariant names.is_empty() == every done in 0..earlier { not blocks(self, done, place) }
+
     if @is_admitted[earlier] and @filings[earlier].is_too_close_to(@filings[place]) {
       names.push(@filings[earlier].name)
     }

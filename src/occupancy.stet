@@ -3,11 +3,27 @@ import ./contest { Contest, Decision }
 import ./filings { Channel, Filing }
 
 pub type Index { pub readonly contests: Map<Channel, Contest> }
+  claim every channel, contest in @contests {
+    every filing in contest.filings { filing.channel == channel }
+  }
+
+// The filings that have been submitted for `channel`.
+pub spec fn filings_for(index: Index, channel: Channel) -> [Filing] {
+  if index.contests.get(channel) is some(contest) { contest.filings } else { [] }
+}
 
 pub fn Index.new() -> Index { Index { contests: Map() } }
 
 // Returns true if `filing` is admitted for now. An earlier one that arrives later may evict it.
 pub fn Index.submit(edit self, take filing: Filing) -> Bool {
+  claim is_permutation(
+    filings_for(self, old filing.channel),
+    filings_for(old self, old filing.channel) + [old filing],
+  )
+  claim every other: Channel {
+    other == old filing.channel or @contests.get(other) == (old @contests).get(other)
+  }
+
   edit contest = @contests.get_or_insert(filing.channel, Contest.new())
   contest.enter(filing)
 }

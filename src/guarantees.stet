@@ -1,0 +1,89 @@
+// What follows from the claims of Contest and Index, in the spec's own terms. None of this is run.
+import ./contest { Contest, in_date_order }
+import ./filings { Channel, Filing, comes_first, too_close }
+import ./occupancy { Index }
+
+// No two holdings on one channel are too close, whichever way round they're measured.
+pub proof fn holdings_never_clash(index: Index, channel: Channel, i: Size, j: Size) {
+  require index.contests.has(channel)
+  require i != j, i < index.contests[channel].filings.size, j < index.contests[channel].filings.size
+  require index.contests[channel].is_admitted[i], index.contests[channel].is_admitted[j]
+  claim not too_close(index.contests[channel].filings[i], index.contests[channel].filings[j])
+}
+
+// The register that admitting these filings one by one would give.
+pub spec fn one_by_one(filings: [Filing]) -> [Filing] {
+  last = filings.last() else return []
+  register = one_by_one(filings[..filings.size - 1])
+  if any holding in register { too_close(holding, last) } { register } else { register + [last] }
+}
+
+// The admitted ones among a contest's first `count` filings.
+pub spec fn holdings(contest: Contest, count: Int) -> [Filing] {
+  if not 0 < count <= contest.filings.size { return [] }
+  earlier = holdings(contest, count - 1)
+  if contest.is_admitted[count - 1] { earlier + [contest.filings[count - 1]] } else { earlier }
+}
+
+pub proof fn register_is_that_of_date_order(contest: Contest) {
+  claim in_date_order(contest.filings)
+  claim holdings(contest, contest.filings.size) == one_by_one(contest.filings)
+
+  agrees_so_far(contest, contest.filings.size)
+}
+
+proof fn agrees_so_far(contest: Contest, count: Int) {
+  require 0 <= count <= contest.filings.size
+  claim holdings(contest, count) == one_by_one(contest.filings[..count])
+  claim every place in 0..count {
+    if contest.is_admitted[place] { holdings(contest, count).has(contest.filings[place]) }
+  }
+
+  claim every holding in holdings(contest, count) {
+    any place in 0..count {
+      contest.is_admitted[place] and contest.filings[place] == holding
+    }
+  }
+
+  if count > 0 { agrees_so_far(contest, count - 1) }
+}
+
+// Two contests that were given the same filings, in any orders, end up the same.
+pub proof fn arrival_order_is_ignored(a: Contest, b: Contest) {
+  require is_permutation(a.filings, b.filings)
+  require every i in 0..a.filings.size {
+    every j in 0..i { a.filings[i].name != a.filings[j].name }
+  }
+
+  claim a.filings == b.filings and a.is_admitted == b.is_admitted
+
+  prove a.filings == b.filings by { only_one_order(a.filings, b.filings) }
+
+  same_standing(a, b, a.filings.size)
+}
+
+proof fn only_one_order(a: [Filing], b: [Filing]) {
+  require is_permutation(a, b), in_date_order(a), in_date_order(b)
+  require every i in 0..a.size {
+    every j in 0..i { a[i].name != a[j].name }
+  }
+
+  claim a == b
+
+  permutation_has_same_items(a, b)
+  prove every x in a {
+    every y in a { x.name != y.name or x == y }
+  }
+
+  prove every i in 1..b.size { a.has(b[i - 1]) and a.has(b[i]) }
+  prove every i in 1..b.size { comes_first(b[i - 1], b[i]) or b[i - 1] == b[i] }
+  prove every i in 1..a.size { comes_first(a[i - 1], a[i]) }
+  permutation_sorted(a, b, (x, y) => comes_first(x, y))
+}
+
+proof fn same_standing(a: Contest, b: Contest, count: Int) {
+  require a.filings == b.filings, 0 <= count <= a.filings.size
+  claim every place in 0..count { a.is_admitted[place] == b.is_admitted[place] }
+
+  if count > 0 { same_standing(a, b, count - 1) }
+}
