@@ -28,6 +28,10 @@ table Exit     | code: u8 {
 
 data Failure { exit: Exit, message: Text }
 
+// Reports are only saved for an audit that succeeded, and nothing else changes a file.
+claim before save_reports(_, decisions) { audit.audit_folder returned decisions }
+claim never uses files except [files.read, save_reports]
+
 fn main() -> u8 {
   options = cli.read<Options>("filing-audit") catch e { return cli.report(e) }
   run(options) catch failure {

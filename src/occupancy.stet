@@ -30,6 +30,12 @@ pub fn Index.submit(edit self, take filing: Filing) -> Bool {
 
 // Returns a decision for each filing, in order of precedence.
 pub fn Index.decisions(self) -> List<Decision> {
+  // Each filing is decided as many times as it was submitted.
+  claim every filing: Filing {
+    result.count(decision => decision.filing == filing)
+      == @contests.values().sum(contest => contest.filings.count_of(filing))
+  }
+
   var decisions = List<Decision>()
   for _, contest in @contests { decisions.append(contest.decisions()) }
   decisions.sort_with((a, b) => a.filing.precedes(b.filing))
