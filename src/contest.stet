@@ -73,10 +73,9 @@ fn admit(filings: [Filing], edit is_admitted: [Bool], newcomer: Size) {
   is_admitted[newcomer] = true
   var admitted: List<Size> = [newcomer], evicted = List<Size>()
   for place in newcomer + 1..filings.size {
+    // Everything before `place` is settled, and each change to it is in one of the two lists.
     invariant every done in 0..place { is_settled(filings, is_admitted, done) }
-    invariant every ahead in place..filings.size { is_admitted[ahead] == before[ahead] }
     invariant every done in admitted { done < place and is_admitted[done] }
-    invariant every done in evicted { done < place }
     invariant every done in 0..place {
       if is_admitted[done] and not before[done] { admitted.has(done) }
     }

@@ -70,14 +70,6 @@ proof fn only_one_order(a: [Filing], b: [Filing]) {
 
   claim a == b
 
-  permutation_has_same_items(a, b)
-  prove every x in a {
-    every y in a { x.name != y.name or x == y }
-  }
-
-  prove every i in 1..b.size { a.has(b[i - 1]) and a.has(b[i]) }
-  prove every i in 1..b.size { comes_first(b[i - 1], b[i]) or b[i - 1] == b[i] }
-  prove every i in 1..a.size { comes_first(a[i - 1], a[i]) }
   permutation_sorted(a, b, (x, y) => comes_first(x, y))
 }
 
