@@ -16,3 +16,15 @@
 4. Every filing appears exactly once, either admitted or rejected.
 5. Every rejection names a holding that is still admitted, was filed before it, and clashes with it.
 6. The register, the rejections and the tally appear together or not at all, and never replace anyone's files.
+
+## Other rules
+- Every entry in the folder is a filing, whatever its extension, unless its name begins with a dot. A subfolder, a pipe or a link that leads out of the folder is a bad filing.
+- A filing needs all seven fields. Any others, such as the licensee's name, are ignored.
+- A channel is a whole number from 0 up. A radius or a distance may be 0, and a coordinate may be negative.
+- Any real date is accepted, even one outside the quarter or in the future.
+- Bands and regions are compared as they're spelled, so `North` and `north` are two regions. A blank name, or a region with a space at either end, is refused.
+- Two files with the same contents are two filings, so one of them at most is admitted.
+- An empty folder gives three reports with only their headers.
+- `--out` can't be inside the folder of filings, and the folder above it has to exist.
+- In the reports, a `'` is put before any text that a spreadsheet would run as a formula.
+- Rejections don't change the exit code, which is 0 once the reports are saved.

@@ -1,0 +1,3 @@
+band,coordination_distance
+FM,20000
+UHF,8000
