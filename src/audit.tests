@@ -24,6 +24,30 @@ test "whatever the workers' order or the disk does, an audit is right or it fail
   expect decisions == admit_one_by_one(filings)
 }
 
+// The first name of each pair wins. It wouldn't if the comment's way of comparing them were used.
+fn tied_names() -> ([u8], [u8]) {
+  each(
+    ("B".bytes, "a".bytes),                 // ignoring case
+    ("z".bytes, "é".bytes),                 // ignoring accents, or with signed bytes
+    ("e\u{301}z".bytes, "é".bytes),         // after normalizing
+    ("\u{ff21}".bytes, "\u{1f4fb}".bytes),  // as UTF-16
+    ("10".bytes, "9".bytes),                // as numbers
+    ("a-1.json".bytes, "a.json".bytes),     // without the extension
+    (latin_1_pound[..], "é".bytes),         // with the byte that isn't UTF-8 escaped
+  )
+}
+
+const latin_1_pound: [u8; 1] = [0xa3]
+
+test "a tie goes to the file name that sorts first, byte by byte" {
+  (first, second) = tied_names()
+  (winner, loser) = (system.decode_file_name(first), system.decode_file_name(second))
+  save_filings([filing_at(winner, 0, day: 1), filing_at(loser, 0, day: 1)])
+  decisions = audit()
+  expect decisions.map(decision => copy decision.filing.name) == [winner, loser]
+  expect decisions[0].is_admitted() and decisions[1].clashes == [winner]
+}
+
 test "every bad filing is reported, and hidden files are skipped" {
   save_filings([filing_at("good", 0, day: 1), filing_at("private", 0, day: 1)])
   io.save("in/.DS_Store", "")

@@ -1,6 +1,7 @@
 // Reads the auditor's table of bands, and the filings.
 import csv
 import json { Json }
+import system
 import time
 import unicode
 import ./filings { Band, Channel, ChannelNumber, Filing }
@@ -53,6 +54,7 @@ pub fn parse_filing(name: Str, contents: [u8], bands: Bands) -> Filing {
 
   Filing {
     name,
+    name_bytes: system.raw_name_bytes(name),
     region: form.region,
     channel: Channel {
       band: Band { name: form.band, coordination_distance },

@@ -19,6 +19,7 @@ fn table_problem(text: Str) -> Text {
 test "a filing gets its band's distance from the table" {
   expect parse_filing("f", form, parse_bands(table_text)) == Filing {
     name: "f",
+    name_bytes: ['f'],
     region: "North",
     channel: Channel { band: Band { name: "UHF", coordination_distance: 10 }, number: 21 },
     area: Area { site: Site { easting: -3, northing: 4 }, radius: 500 },

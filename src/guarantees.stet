@@ -52,7 +52,7 @@ proof fn agrees_so_far(contest: Contest, count: Int) {
 pub proof fn arrival_order_is_ignored(a: Contest, b: Contest) {
   require is_permutation(a.filings, b.filings)
   require every i in 0..a.filings.size {
-    every j in 0..i { a.filings[i].name != a.filings[j].name }
+    every j in 0..i { a.filings[i].name_bytes != a.filings[j].name_bytes }
   }
 
   claim a.filings == b.filings and a.is_admitted == b.is_admitted
@@ -65,7 +65,7 @@ pub proof fn arrival_order_is_ignored(a: Contest, b: Contest) {
 proof fn only_one_order(a: [Filing], b: [Filing]) {
   require is_permutation(a, b), in_date_order(a), in_date_order(b)
   require every i in 0..a.size {
-    every j in 0..i { a[i].name != a[j].name }
+    every j in 0..i { a[i].name_bytes != a[j].name_bytes }
   }
 
   claim a == b

@@ -45,12 +45,17 @@ pub data Draft {
   is_northern: Bool,
 }
 
+// By their bytes, these are in another order than a dictionary's.
+const initials: List<Text> = ["a", "B", "é", "Z", "z"]
+
 // The names are all different, and their order isn't that of the list.
 pub fn filings_from(drafts: [Draft]) -> List<Filing> {
   List.filled_by(drafts.size, i => {
     draft = drafts[i]
+    name = "{initials[i * 7 % initials.size]}-{i}"
     Filing {
-      name: "{i * 7 % 5}-{i}",
+      name,
+      name_bytes: copy name.bytes,
       region: if draft.is_northern { "North" } else { "South" },
       channel: Channel {
         band: Band { name: draft.channel.band, coordination_distance: draft.channel.distance },

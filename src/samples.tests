@@ -9,6 +9,7 @@ pub fn january(day: Int) -> time.Date { time.Date.of(2027, 1, day) else panic("a
 pub fn filing_at(name: Str, easting: Int, day: Int) -> Filing {
   Filing {
     name,
+    name_bytes: copy name.bytes,
     region: "North",
     channel: Channel { band: Band { name: "UHF", coordination_distance: 10 }, number: 21 },
     area: Area { site: Site { easting, northing: 0 }, radius: 10 },

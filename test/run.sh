@@ -38,6 +38,13 @@ expect_text reports/rejections.csv 'a.json,North,UHF,21,0,0,10,2027-01-03,b.json
 expect_exit 3 "$PROGRAM" in --bands bands.csv --out reports
 expect_text err 'already exists'
 
+# A tie goes by the bytes of the names, even where one of them is in Latin-1 and not UTF-8.
+mkdir ties
+cp in/a.json "ties/$(printf '\243').json"
+cp in/a.json ties/é.json
+expect_exit 0 "$PROGRAM" ties --bands bands.csv --out tied
+expect_text tied/rejections.csv 'é.json,North'
+
 # None of these may hang the audit, or be passed over.
 mkfifo in/pipe
 ln -s nowhere in/dangling
