@@ -1,7 +1,7 @@
 // The one task that owns the occupancy index, and the call by which workers reach it.
 import tasks
 import server/mailbox
-import ./filings { Filing }
+import ./filings { Bands, Filing }
 import ./occupancy { Index }
 
 // It's locked because the workers run on several cores.
@@ -13,6 +13,7 @@ pub fn submit(take filing: Filing) -> Bool { mailbox.call(Admissions, filing) }
 // Runs `workers` beside the owner, and returns their result with the final index. The owner shows
 // the index to `watch` after each call, so that tests can see it partway.
 pub fn with_owner<R: Owned, E>(
+  bands: Bands,
   workers: fn() -> R fails E,
   watch: concurrent fn(Index) = watch_nothing,
 ) -> (R, Index) {
@@ -22,14 +23,14 @@ pub fn with_owner<R: Owned, E>(
       Admissions.close()
       result
     },
-    () => own_index(watch),
+    () => own_index(bands, watch),
   )
 }
 
 pub fn watch_nothing(_index: Index) {}
 
-fn own_index(watch: concurrent fn(Index)) -> Index {
-  var index = Index.new()
+fn own_index(bands: Bands, watch: concurrent fn(Index)) -> Index {
+  var index = Index.new(bands)
   mailbox.serve(Admissions, filing => {
     is_admitted = index.submit(filing)
     watch(index)

@@ -3,7 +3,7 @@ import cores
 import random
 import ./contest { Decision }
 import ./model { admit_one_by_one, clash }
-import ./samples { filing_at }
+import ./samples { filing_at, sample_bands }
 
 // The holdings in the owner's index, after its latest call.
 type Snapshot { holdings: List<Filing> = [], calls: Int = 0 }
@@ -49,7 +49,11 @@ test "no holdings clash at any step, and the audit ends as date order would" {
   (_, index) = always(
     () => Latest.has_no_clash(),
     () => simulate(() => {
-      with_owner(() => cores.map(filings, filing => submit(filing)), watch: record_holdings)
+      with_owner(
+        sample_bands,
+        () => cores.map(filings, filing => submit(filing)),
+        watch: record_holdings,
+      )
     }),
   )
 
@@ -60,7 +64,7 @@ test "no holdings clash at any step, and the audit ends as date order would" {
 test "concurrent calls get the answers of some sequential order" {
   filings = crowded_filings(each(0..4))
   pace = Timing { gaps: [0s, 0s, 1ms, 5ms] }
-  (calls, _) = simulate(() => with_owner(() => {
+  (calls, _) = simulate(() => with_owner(sample_bands, () => {
     tasks.map_index(3, worker => filings[3 * worker..3 * worker + 3].map(filing => {
       concurrency_check.call(filing, pace, sent => submit(sent) catch e { panic("{e}") })
     }))
@@ -80,7 +84,7 @@ test "concurrent calls get the answers of some sequential order" {
 type GaveUp {}
 
 test "the owner stops when the workers fail" {
-  expect with_owner(() => {
+  expect with_owner(sample_bands, () => {
     if submit(filing_at("a", 0, day: 1)) { fail GaveUp {} }
   }) fails GaveUp {}
 }

@@ -5,8 +5,8 @@ import random
 import server/mailbox
 import ./admissions { Admissions }
 import ./contest { Decision }
-import ./filings { Filing }
-import ./formats { Bands, Invalid }
+import ./filings { Bands, Filing }
+import ./formats { Invalid }
 
 pub data BadFiling { name: Text, reason: Text }
 
@@ -17,8 +17,9 @@ pub data BadFilings { all: List<BadFiling> }
 pub fn audit_folder(folder: Path, bands: Bands) -> List<Decision> {
   names = shuffled(io.list_names(folder).filter(name => not name.starts_with(".")))
   with Admissions = mailbox.new() {
-    (problems, index) =
-      admissions.with_owner(() => { cores.map(names, name => audit_filing(folder, name, bands)) })
+    (problems, index) = admissions.with_owner(bands, () => {
+      cores.map(names, name => audit_filing(folder, name, bands))
+    })
 
     bad_filings = problems.filter_map(problem => problem)
     if not bad_filings.is_empty() {

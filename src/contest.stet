@@ -1,13 +1,18 @@
 // The filings for one channel, and which of them hold it. Filings may arrive in any order, and
 // after each one the holdings are those that date order would give.
 import ./filings { Filing, comes_first, too_close }
+import ./separation { Metres }
 
 // Rejected filings are kept, since one gets the channel after all if the holding in its way is
 // evicted.
-pub type Contest { pub readonly filings: List<Filing>, pub readonly is_admitted: List<Bool> }
+pub type Contest {
+  pub readonly distance: Metres,  // the band's coordination distance
+  pub readonly filings: List<Filing>,
+  pub readonly is_admitted: List<Bool>,
+}
   claim @is_admitted.size == @filings.size
   claim in_date_order(@filings)
-  claim every place in 0..@filings.size { is_settled(@filings, @is_admitted, place) }
+  claim every place in 0..@filings.size { is_settled(@filings, @is_admitted, @distance, place) }
 
 pub spec fn in_date_order(filings: [Filing]) -> Bool {
   every later in 0..filings.size {
@@ -16,14 +21,16 @@ pub spec fn in_date_order(filings: [Filing]) -> Bool {
 }
 
 // A filing is admitted exactly if no earlier holding is too close to it.
-pub spec fn is_settled(filings: [Filing], is_admitted: [Bool], place: Int) -> Bool {
+pub spec fn is_settled(filings: [Filing], is_admitted: [Bool], distance: Int, place: Int) -> Bool {
   0 <= place < filings.size == is_admitted.size
     and is_admitted[place] == every earlier in 0..place {
-      not (is_admitted[earlier] and too_close(filings[earlier], filings[place]))
+      not (is_admitted[earlier] and too_close(filings[earlier], filings[place], distance))
     }
 }
 
-pub fn Contest.new() -> Contest { Contest { filings: [], is_admitted: [] } }
+pub fn Contest.new(distance: Metres) -> Contest {
+  Contest { distance, filings: [], is_admitted: [] }
+}
 
 // Returns true if `filing` is admitted for now. An earlier one that arrives later may evict it.
 pub fn Contest.enter(edit self, take filing: Filing) -> Bool {
@@ -33,21 +40,23 @@ pub fn Contest.enter(edit self, take filing: Filing) -> Bool {
   place = @filings.partition_point(other => other.precedes(filing))
   @filings.insert(place, filing)
   @is_admitted.insert(place, false)
-  if is_blocked(@filings, @is_admitted, place) { return false }
+  if is_blocked(@filings, @is_admitted, @distance, place) { return false }
 
-  admit(@filings, edit @is_admitted, place)
+  admit(@filings, edit @is_admitted, @distance, place)
   true
 }
 
 // Returns true if an earlier holding is too close to the filing at `place`.
-fn is_blocked(filings: [Filing], is_admitted: [Bool], place: Size) -> Bool {
+fn is_blocked(filings: [Filing], is_admitted: [Bool], distance: Metres, place: Size) -> Bool {
   require place < filings.size == is_admitted.size
   claim result == any earlier in 0..place {
-    is_admitted[earlier] and too_close(filings[earlier], filings[place])
+    is_admitted[earlier] and too_close(filings[earlier], filings[place], distance)
   }
 
   for earlier in 0..place {
-    if is_admitted[earlier] and filings[earlier].is_too_close_to(filings[place]) { return true }
+    if is_admitted[earlier] and filings[earlier].is_too_close_to(filings[place], distance) {
+      return true
+    }
   }
 
   false
@@ -56,25 +65,25 @@ fn is_blocked(filings: [Filing], is_admitted: [Bool], place: Size) -> Bool {
 // Admits `newcomer`, and passes on the effects. It evicts later holdings, which frees filings that
 // they had blocked, which may evict others in turn. A filing only affects those after it, so one
 // pass settles them all.
-fn admit(filings: [Filing], edit is_admitted: [Bool], newcomer: Size) {
+fn admit(filings: [Filing], edit is_admitted: [Bool], distance: Metres, newcomer: Size) {
   require newcomer < filings.size == is_admitted.size
   proved require not is_admitted[newcomer]
   proved require every earlier in 0..newcomer {
-    not (is_admitted[earlier] and too_close(filings[earlier], filings[newcomer]))
+    not (is_admitted[earlier] and too_close(filings[earlier], filings[newcomer], distance))
   }
 
   proved require every place in 0..filings.size {
-    place == newcomer or is_settled(filings, is_admitted, place)
+    place == newcomer or is_settled(filings, is_admitted, distance, place)
   }
 
-  claim every place in 0..filings.size { is_settled(filings, is_admitted, place) }
+  claim every place in 0..filings.size { is_settled(filings, is_admitted, distance, place) }
 
   spec before = is_admitted
   is_admitted[newcomer] = true
   var admitted: List<Size> = [newcomer], evicted = List<Size>()
   for place in newcomer + 1..filings.size {
     // Everything before `place` is settled, and each change to it is in one of the two lists.
-    invariant every done in 0..place { is_settled(filings, is_admitted, done) }
+    invariant every done in 0..place { is_settled(filings, is_admitted, distance, done) }
     invariant every done in admitted { done < place and is_admitted[done] }
     invariant every done in 0..place {
       if is_admitted[done] and not before[done] { admitted.has(done) }
@@ -85,22 +94,23 @@ fn admit(filings: [Filing], edit is_admitted: [Bool], newcomer: Size) {
     }
 
     if is_admitted[place] {
-      if is_near_any(filings, admitted, place) {
+      if is_near_any(filings, admitted, distance, place) {
         is_admitted[place] = false
         evicted.push(place)
       }
-    } else if is_near_any(filings, evicted, place) and not is_blocked(filings, is_admitted, place) {
+    } else if is_near_any(filings, evicted, distance, place)
+        and not is_blocked(filings, is_admitted, distance, place) {
       is_admitted[place] = true
       admitted.push(place)
     }
   }
 }
 
-fn is_near_any(filings: [Filing], others: [Size], place: Size) -> Bool {
+fn is_near_any(filings: [Filing], others: [Size], distance: Metres, place: Size) -> Bool {
   proved require place < filings.size and every other in others { other < filings.size }
-  claim result == any other in others { too_close(filings[other], filings[place]) }
+  claim result == any other in others { too_close(filings[other], filings[place], distance) }
 
-  others.any(other => filings[other].is_too_close_to(filings[place]))
+  others.any(other => filings[other].is_too_close_to(filings[place], distance))
 }
 
 // A filing is admitted if it has no `clashes`. Those are the names of the earlier holdings that
@@ -141,7 +151,7 @@ pub spec fn names_its_clashes(contest: Contest, place: Int, names: [Text]) -> Bo
 pub spec fn blocks(contest: Contest, earlier: Int, place: Int) -> Bool {
   0 <= earlier < place < contest.filings.size
     and contest.is_admitted[earlier]
-    and too_close(contest.filings[earlier], contest.filings[place])
+    and too_close(contest.filings[earlier], contest.filings[place], contest.distance)
 }
 
 fn Contest.clashes_of(self, place: Size) -> List<Text> {
@@ -154,7 +164,7 @@ fn Contest.clashes_of(self, place: Size) -> List<Text> {
   for earlier in 0..place {
     invariant names.is_empty() == every done in 0..earlier { not blocks(self, done, place) }
 
-    if @is_admitted[earlier] and @filings[earlier].is_too_close_to(@filings[place]) {
+    if @is_admitted[earlier] and @filings[earlier].is_too_close_to(@filings[place], @distance) {
       names.push(@filings[earlier].name)
     }
   }

@@ -2,7 +2,7 @@ import ./samples { filing_at }
 
 // Enters the filings, and lists each one with the holdings that it lost to.
 fn outcome(arrivals: [Filing]) -> Text {
-  var contest = Contest.new()
+  var contest = Contest.new(distance: 10)
   for filing in arrivals { _ = contest.enter(filing) }
   contest.decisions()
     .map(decision => {
@@ -13,7 +13,7 @@ fn outcome(arrivals: [Filing]) -> Text {
 }
 
 test "an earlier filing evicts a later one that arrived first" {
-  var contest = Contest.new()
+  var contest = Contest.new(distance: 10)
   expect contest.enter(filing_at("late", 0, day: 2))
   expect contest.enter(filing_at("early", 30, day: 1))
   expect not contest.enter(filing_at("last", 60, day: 3))

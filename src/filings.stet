@@ -2,12 +2,14 @@
 import time
 import ./separation { Area, Metres, are_separated, is_far_enough }
 
-pub data Band { name: Text, coordination_distance: Metres }
+// Each band's coordination distance, by the band's name. An audit has one such table, and a filing
+// only names its band, so two filings for one channel can't disagree about the distance.
+pub data Bands { distances: Map<Text, Metres> }
 
 pub type ChannelNumber = Int where it >= 0
 
 // Channels are numbered within their band.
-pub data Channel { band: Band, number: ChannelNumber }
+pub data Channel { band: Text, number: ChannelNumber }
 
 // `name` is the name of the filing's file, so no two filings of one audit have the same. Any bytes
 // in it that aren't UTF-8 are escaped, which changes its order, so ties go by `name_bytes`.
@@ -25,8 +27,8 @@ pub spec fn comes_first(a: Filing, b: Filing) -> Bool {
   a.filed < b.filed or (a.filed == b.filed and a.name_bytes < b.name_bytes)
 }
 
-pub spec fn too_close(a: Filing, b: Filing) -> Bool {
-  not is_far_enough(a.area, b.area, a.channel.band.coordination_distance)
+pub spec fn too_close(a: Filing, b: Filing, distance: Int) -> Bool {
+  not is_far_enough(a.area, b.area, distance)
 }
 
 // Returns true if this filing would win a clash with `other`.
@@ -36,9 +38,9 @@ pub fn Filing.precedes(self, other: Filing) -> Bool {
   if @filed == other.filed { @name_bytes < other.name_bytes } else { @filed < other.filed }
 }
 
-// Returns true if the two couldn't both hold this filing's channel.
-pub fn Filing.is_too_close_to(self, other: Filing) -> Bool {
-  claim result == too_close(self, other)
+// Returns true if the two couldn't both hold a channel whose band has this coordination distance.
+pub fn Filing.is_too_close_to(self, other: Filing, distance: Metres) -> Bool {
+  claim result == too_close(self, other, distance)
 
-  not are_separated(@area, other.area, @channel.band.coordination_distance)
+  not are_separated(@area, other.area, distance)
 }

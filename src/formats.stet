@@ -4,7 +4,7 @@ import json { Json }
 import system
 import time
 import unicode
-import ./filings { Band, Channel, ChannelNumber, Filing }
+import ./filings { Bands, Channel, ChannelNumber, Filing }
 import ./separation { Area, Metres, Site }
 
 // Why a file can't be used, in words for the auditor.
@@ -16,8 +16,6 @@ type Name = Text
 
 data BandRow { band: Name, coordination_distance: Metres }
 BandRow is csv.Csv
-
-pub type Bands { distances: Map<Text, Metres> }
 
 pub fn parse_bands(text: Str) -> Bands {
   rows = csv.decode<BandRow>(text, ',', csv.RecordOptions { trim_cells: true }) catch e {
@@ -48,18 +46,20 @@ data Form is Json {
 }
 
 pub fn parse_filing(name: Str, contents: [u8], bands: Bands) -> Filing {
+  claim if succeeds {
+    result.name == name and bands.distances.has(result.channel.band)
+  }
+
   form = json.decode<Form>(contents) catch e { fail Invalid { reason: "{e}" } }
-  coordination_distance = bands.distances.get(form.band)
-    else fail Invalid { reason: "the band {json.quote(form.band)} isn't in the table of bands" }
+  if not bands.distances.has(form.band) {
+    fail Invalid { reason: "the band {json.quote(form.band)} isn't in the table of bands" }
+  }
 
   Filing {
     name,
     name_bytes: system.raw_name_bytes(name),
     region: form.region,
-    channel: Channel {
-      band: Band { name: form.band, coordination_distance },
-      number: form.channel,
-    },
+    channel: Channel { band: form.band, number: form.channel },
     area: Area {
       site: Site { easting: form.easting, northing: form.northing },
       radius: form.radius,

@@ -16,12 +16,16 @@ fn table_problem(text: Str) -> Text {
   "none"
 }
 
-test "a filing gets its band's distance from the table" {
+test "the table gives each band its distance" {
+  expect parse_bands(table_text).distances == Map.of_pairs([("VHF", 5), ("UHF", 10)])
+}
+
+test "a filing's fields are read, and any others are skipped" {
   expect parse_filing("f", form, parse_bands(table_text)) == Filing {
     name: "f",
     name_bytes: ['f'],
     region: "North",
-    channel: Channel { band: Band { name: "UHF", coordination_distance: 10 }, number: 21 },
+    channel: Channel { band: "UHF", number: 21 },
     area: Area { site: Site { easting: -3, northing: 4 }, radius: 500 },
     filed: january(6),
   }

@@ -3,19 +3,28 @@ import ./contest { Contest, in_date_order }
 import ./filings { Channel, Filing, comes_first, too_close }
 import ./occupancy { Index }
 
-// No two holdings on one channel are too close, whichever way round they're measured.
+// No two holdings on one channel are too close for its band, whichever way round they're measured.
 pub proof fn holdings_never_clash(index: Index, channel: Channel, i: Size, j: Size) {
   require index.contests.has(channel)
   require i != j, i < index.contests[channel].filings.size, j < index.contests[channel].filings.size
   require index.contests[channel].is_admitted[i], index.contests[channel].is_admitted[j]
-  claim not too_close(index.contests[channel].filings[i], index.contests[channel].filings[j])
+  claim index.bands.distances.get(channel.band) is some(distance)
+    and not too_close(
+      index.contests[channel].filings[i],
+      index.contests[channel].filings[j],
+      distance,
+    )
 }
 
 // The register that admitting these filings one by one would give.
-pub spec fn one_by_one(filings: [Filing]) -> [Filing] {
+pub spec fn one_by_one(filings: [Filing], distance: Int) -> [Filing] {
   last = filings.last() else return []
-  register = one_by_one(filings[..filings.size - 1])
-  if any holding in register { too_close(holding, last) } { register } else { register + [last] }
+  register = one_by_one(filings[..filings.size - 1], distance)
+  if any holding in register { too_close(holding, last, distance) } {
+    register
+  } else {
+    register + [last]
+  }
 }
 
 // The admitted ones among a contest's first `count` filings.
@@ -27,14 +36,14 @@ pub spec fn holdings(contest: Contest, count: Int) -> [Filing] {
 
 pub proof fn register_is_that_of_date_order(contest: Contest) {
   claim in_date_order(contest.filings)
-  claim holdings(contest, contest.filings.size) == one_by_one(contest.filings)
+  claim holdings(contest, contest.filings.size) == one_by_one(contest.filings, contest.distance)
 
   agrees_so_far(contest, contest.filings.size)
 }
 
 proof fn agrees_so_far(contest: Contest, count: Int) {
   require 0 <= count <= contest.filings.size
-  claim holdings(contest, count) == one_by_one(contest.filings[..count])
+  claim holdings(contest, count) == one_by_one(contest.filings[..count], contest.distance)
   claim every place in 0..count {
     if contest.is_admitted[place] { holdings(contest, count).has(contest.filings[place]) }
   }
@@ -50,7 +59,7 @@ proof fn agrees_so_far(contest: Contest, count: Int) {
 
 // Two contests that were given the same filings, in any orders, end up the same.
 pub proof fn arrival_order_is_ignored(a: Contest, b: Contest) {
-  require is_permutation(a.filings, b.filings)
+  require a.distance == b.distance, is_permutation(a.filings, b.filings)
   require every i in 0..a.filings.size {
     every j in 0..i { a.filings[i].name_bytes != a.filings[j].name_bytes }
   }
@@ -74,7 +83,7 @@ proof fn only_one_order(a: [Filing], b: [Filing]) {
 }
 
 proof fn same_standing(a: Contest, b: Contest, count: Int) {
-  require a.filings == b.filings, 0 <= count <= a.filings.size
+  require a.distance == b.distance, a.filings == b.filings, 0 <= count <= a.filings.size
   claim every place in 0..count { a.is_admitted[place] == b.is_admitted[place] }
 
   if count > 0 { same_standing(a, b, count - 1) }

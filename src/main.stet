@@ -6,7 +6,8 @@ import json
 import system
 import ./audit { BadFilings }
 import ./contest { Decision }
-import ./formats { Bands, Invalid }
+import ./filings { Bands }
+import ./formats { Invalid }
 import ./reports
 
 // Audits a folder of licence filings, and writes the register, the rejections and a tally.

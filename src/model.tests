@@ -1,16 +1,16 @@
 // A slow, plain version of the audit, written from the spec's words, and generated filings for it.
 // It calls none of the program's functions.
 import ./contest { Decision }
-import ./filings { Band, Channel, Filing }
-import ./samples { january }
+import ./filings { Channel, Filing }
+import ./samples { january, sample_bands }
 import ./separation { Area, Site }
 
 pub fn clash(a: Filing, b: Filing) -> Bool {
-  if a.channel.band.name != b.channel.band.name { return false }
+  if a.channel.band != b.channel.band { return false }
   if a.channel.number != b.channel.number { return false }
   east = a.area.site.easting - b.area.site.easting
   north = a.area.site.northing - b.area.site.northing
-  reach = a.area.radius + b.area.radius + a.channel.band.coordination_distance
+  reach = a.area.radius + b.area.radius + sample_bands.distances[a.channel.band]
   east * east + north * north <= reach * reach
 }
 
@@ -30,10 +30,10 @@ type Coordinate = Int where -6 <= it <= 6
 type Radius = Int where 0 <= it <= 2
 type Day = Int where 1 <= it <= 5
 
-table SampleChannel | band: Str | distance: Size | number: Size {
-  low_21            | "Low"     | 2              | 21
-  low_22            | "Low"     | 2              | 22
-  high_21           | "High"    | 0              | 21
+table SampleChannel | band: Str | number: Size {
+  low_21            | "Low"     | 21
+  low_22            | "Low"     | 22
+  high_21           | "High"    | 21
 }
 
 pub data Draft {
@@ -57,10 +57,7 @@ pub fn filings_from(drafts: [Draft]) -> List<Filing> {
       name,
       name_bytes: copy name.bytes,
       region: if draft.is_northern { "North" } else { "South" },
-      channel: Channel {
-        band: Band { name: draft.channel.band, coordination_distance: draft.channel.distance },
-        number: draft.channel.number,
-      },
+      channel: Channel { band: draft.channel.band, number: draft.channel.number },
       area: Area {
         site: Site { easting: draft.easting, northing: draft.northing },
         radius: draft.radius,

@@ -1,8 +1,11 @@
 // The occupancy index, which says who holds each channel.
 import ./contest { Contest, Decision }
-import ./filings { Channel, Filing }
+import ./filings { Bands, Channel, Filing }
 
-pub type Index { pub readonly contests: Map<Channel, Contest> }
+pub type Index { pub readonly bands: Bands, pub readonly contests: Map<Channel, Contest> }
+  claim every channel, contest in @contests {
+    @bands.distances.get(channel.band) == contest.distance
+  }
   claim every channel, contest in @contests {
     every filing in contest.filings { filing.channel == channel }
   }
@@ -12,10 +15,12 @@ pub spec fn filings_for(index: Index, channel: Channel) -> [Filing] {
   if index.contests.get(channel) is some(contest) { contest.filings } else { [] }
 }
 
-pub fn Index.new() -> Index { Index { contests: Map() } }
+pub fn Index.new(take bands: Bands) -> Index { Index { bands, contests: Map() } }
 
 // Returns true if `filing` is admitted for now. An earlier one that arrives later may evict it.
 pub fn Index.submit(edit self, take filing: Filing) -> Bool {
+  require @bands.distances.has(filing.channel.band)
+  claim identical(@bands, old @bands)
   claim is_permutation(
     filings_for(self, old filing.channel),
     filings_for(old self, old filing.channel) + [old filing],
@@ -24,7 +29,8 @@ pub fn Index.submit(edit self, take filing: Filing) -> Bool {
     other == old filing.channel or @contests.get(other) == (old @contests).get(other)
   }
 
-  edit contest = @contests.get_or_insert(filing.channel, Contest.new())
+  distance = @bands.distances[filing.channel.band]
+  edit contest = @contests.get_or_insert(filing.channel, Contest.new(distance))
   contest.enter(filing)
 }
 

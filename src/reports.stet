@@ -44,7 +44,7 @@ fn cells_of(filing: Filing) -> List<Text> {
   [
     filing.name,
     filing.region,
-    filing.channel.band.name,
+    filing.channel.band,
     "{filing.channel.number}",
     "{filing.area.site.easting}",
     "{filing.area.site.northing}",

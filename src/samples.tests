@@ -1,6 +1,6 @@
 // Filings for the tests to share.
 import time
-import ./filings { Band, Channel, Filing }
+import ./filings { Bands, Channel, Filing }
 import ./separation { Area, Site }
 
 pub fn january(day: Int) -> time.Date { time.Date.of(2027, 1, day) else panic("a day in January") }
@@ -11,7 +11,7 @@ pub fn filing_at(name: Str, easting: Int, day: Int) -> Filing {
     name,
     name_bytes: copy name.bytes,
     region: "North",
-    channel: Channel { band: Band { name: "UHF", coordination_distance: 10 }, number: 21 },
+    channel: Channel { band: "UHF", number: 21 },
     area: Area { site: Site { easting, northing: 0 }, radius: 10 },
     filed: january(day),
   }
@@ -19,10 +19,12 @@ pub fn filing_at(name: Str, easting: Int, day: Int) -> Filing {
 
 pub const band_table = "band,coordination_distance\nUHF,10\nLow,2\nHigh,0\n"
 
+pub const sample_bands = Bands { distances: Map.of_pairs([("UHF", 10), ("Low", 2), ("High", 0)]) }
+
 // The contents of the filing's file.
 pub fn form_of(filing: Filing) -> Text {
   """
-    \{"region": "{filing.region}", "band": "{filing.channel.band.name}",
+    \{"region": "{filing.region}", "band": "{filing.channel.band}",
      "channel": {filing.channel.number}, "radius": {filing.area.radius}, "filed": "{filing.filed}",
      "easting": {filing.area.site.easting}, "northing": {filing.area.site.northing}}
     """
