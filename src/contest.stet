@@ -28,6 +28,21 @@ pub spec fn is_settled(filings: [Filing], is_admitted: [Bool], distance: Int, pl
     }
 }
 
+pub spec fn is_held_by(contest: Contest, filing: Filing) -> Bool {
+  any place in 0..contest.filings.size {
+    contest.is_admitted[place] and contest.filings[place] == filing
+  }
+}
+
+// No holding that was filed before `filing` is too close to it.
+pub spec fn has_room_for(contest: Contest, filing: Filing) -> Bool {
+  every place, other in contest.filings {
+    if contest.is_admitted[place] and comes_first(other, filing) {
+      not too_close(other, filing, contest.distance)
+    }
+  }
+}
+
 pub fn Contest.new(distance: Metres) -> Contest {
   Contest { distance, filings: [], is_admitted: [] }
 }
@@ -36,6 +51,11 @@ pub fn Contest.new(distance: Metres) -> Contest {
 pub fn Contest.enter(edit self, take filing: Filing) -> Bool {
   // No filing is lost or repeated.
   claim is_permutation(@filings, old @filings + [old filing])
+  claim @distance == old @distance
+
+  // Only an earlier holding can keep a filing out, and the answer is the filing's new standing.
+  claim result == has_room_for(old self, old filing)
+  claim result == is_held_by(self, old filing)
 
   place = @filings.partition_point(other => other.precedes(filing))
   @filings.insert(place, filing)
@@ -76,6 +96,7 @@ fn admit(filings: [Filing], edit is_admitted: [Bool], distance: Metres, newcomer
     place == newcomer or is_settled(filings, is_admitted, distance, place)
   }
 
+  claim is_admitted[newcomer]
   claim every place in 0..filings.size { is_settled(filings, is_admitted, distance, place) }
 
   spec before = is_admitted

@@ -1,5 +1,5 @@
 // The occupancy index, which says who holds each channel.
-import ./contest { Contest, Decision }
+import ./contest { Contest, Decision, has_room_for, is_held_by }
 import ./filings { Bands, Channel, Filing }
 
 pub type Index { pub readonly bands: Bands, pub readonly contests: Map<Channel, Contest> }
@@ -28,6 +28,15 @@ pub fn Index.submit(edit self, take filing: Filing) -> Bool {
   claim every other: Channel {
     other == old filing.channel or @contests.get(other) == (old @contests).get(other)
   }
+
+  // Only an earlier holding on its channel can keep a filing out, and the answer is the filing's
+  // new standing.
+  claim result == match (old @contests).get(old filing.channel) {
+    some(contest) => has_room_for(contest, old filing)
+    none => true
+  }
+
+  claim result == is_held_by(@contests[old filing.channel], old filing)
 
   distance = @bands.distances[filing.channel.band]
   edit contest = @contests.get_or_insert(filing.channel, Contest.new(distance))
