@@ -1,7 +1,10 @@
 // The filings for one channel, and which of them hold it. Filings may arrive in any order, and
 // after each one the holdings are those that date order would give.
 import ./filings { Filing, comes_first, too_close }
+import ./rules { is_right_for_channel, names_in_the_way }
 import ./separation { Metres }
+
+part proofs/contest
 
 // Rejected filings are kept, since one gets the channel after all if the holding in its way is
 // evicted.
@@ -149,12 +152,14 @@ pub fn Contest.decisions(self) -> List<Decision> {
 
   // A rejection names only earlier holdings that are too close, and it names them all.
   claim every place in 0..@filings.size { names_its_clashes(self, place, result[place].clashes) }
+  claim is_right_for_channel(result, @distance)
 
   var decisions = List<Decision>()
   for place, filing in @filings {
     decisions.push(Decision { filing, clashes: @clashes_of(place) })
   }
 
+  proof decisions_are_right(self, decisions)
   decisions
 }
 
@@ -179,11 +184,13 @@ fn Contest.clashes_of(self, place: Size) -> List<Text> {
   require place < @filings.size
   claim result.is_empty() == @is_admitted[place]
   claim names_its_clashes(self, place, result)
+  claim result == blocking_names(self, place, place)
 
   var names = List<Text>()
   if @is_admitted[place] { return names }
   for earlier in 0..place {
     invariant names.is_empty() == every done in 0..earlier { not blocks(self, done, place) }
+    invariant names == blocking_names(self, place, earlier)
 
     if @is_admitted[earlier] and @filings[earlier].is_too_close_to(@filings[place], @distance) {
       names.push(@filings[earlier].name)

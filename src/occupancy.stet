@@ -1,6 +1,11 @@
 // The occupancy index, which says who holds each channel.
 import ./contest { Contest, Decision, has_room_for, is_held_by }
-import ./filings { Bands, Channel, Filing }
+import ./filings { Bands, Channel, Filing, comes_first }
+import ./rules {
+  distance_for, has_distinct_names, is_in_order, is_right, is_right_for_channel, on_channel,
+}
+
+part proofs/occupancy
 
 pub type Index { pub readonly bands: Bands, pub readonly contests: Map<Channel, Contest> }
   claim every channel, contest in @contests {
@@ -51,8 +56,22 @@ pub fn Index.decisions(self) -> List<Decision> {
       == @contests.values().sum(contest => contest.filings.count_of(filing))
   }
 
+  claim is_in_order(result)
+  claim if has_distinct_names(result) { is_right(result, @bands) }
+
   var decisions = List<Decision>()
-  for _, contest in @contests { decisions.append(contest.decisions()) }
+  for channel, contest in @contests {
+    invariant is_right_by_channel(decisions, @bands)
+    invariant every decision in decisions { not _rest.has(decision.filing.channel) }
+
+    channel_decisions = contest.decisions()
+    proof adding_a_channel(decisions, channel_decisions, channel, @bands)
+    decisions.append(channel_decisions)
+  }
+
+  spec unsorted = decisions
   decisions.sort_with((a, b) => a.filing.precedes(b.filing))
+  prove is_in_order(decisions)
+  proof if has_distinct_names(decisions) { merging_is_right(decisions, unsorted, @bands) }
   decisions
 }

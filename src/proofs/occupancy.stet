@@ -1,0 +1,96 @@
+// Why merging the channels' decisions in date order gives a list that's right as a whole.
+part of occupancy
+
+spec fn is_right_by_channel(decisions: [Decision], bands: Bands) -> Bool {
+  (every decision in decisions { bands.distances.has(decision.filing.channel.band) })
+    and every channel: Channel {
+      is_right_for_channel(on_channel(decisions, channel), distance_for(bands, channel))
+    }
+}
+
+proof fn adding_a_channel(done: [Decision], added: [Decision], channel: Channel, bands: Bands) {
+  require is_right_by_channel(done, bands), bands.distances.has(channel.band)
+  require is_right_for_channel(added, distance_for(bands, channel))
+  require every decision in done { decision.filing.channel != channel }
+  require every decision in added { decision.filing.channel == channel }
+  claim is_right_by_channel(done + added, bands)
+
+  prove every other: Channel {
+    identical(
+      on_channel(done + added, other),
+      if other == channel { added } else { on_channel(done, other) },
+    )
+  }
+}
+
+proof fn merging_is_right(merged: [Decision], unsorted: [Decision], bands: Bands) {
+  require is_right_by_channel(unsorted, bands), is_permutation(merged, unsorted)
+  require is_in_order(merged), has_distinct_names(merged)
+  claim is_right(merged, bands)
+
+  prove every channel: Channel {
+    identical(on_channel(merged, channel), on_channel(unsorted, channel))
+  } by {
+    merging_keeps_a_channel(merged, unsorted, channel)
+  }
+
+  prove every place in 0..merged.size {
+    merged[place].clashes == rules.names_in_the_way(
+      on_channel(merged[..place], merged[place].filing.channel),
+      merged[place].filing,
+      distance_for(bands, merged[place].filing.channel),
+    )
+  } by {
+    right_at(merged, place, distance_for(bands, merged[place].filing.channel))
+  }
+}
+
+proof fn merging_keeps_a_channel(merged: [Decision], unsorted: [Decision], channel: Channel) {
+  require is_permutation(merged, unsorted), is_in_order(on_channel(unsorted, channel))
+  require is_in_order(merged), has_distinct_names(merged)
+  claim identical(on_channel(merged, channel), on_channel(unsorted, channel))
+
+  permutation_filter(unsorted, merged, decision => decision.filing.channel == channel)
+  prove is_strictly_in_order(merged)
+  channel_stays_in_order(merged, channel)
+  permutation_sorted(
+    on_channel(unsorted, channel),
+    on_channel(merged, channel),
+    (a, b) => comes_first(a.filing, b.filing),
+  )
+}
+
+spec fn is_strictly_in_order(decisions: [Decision]) -> Bool {
+  every later in 0..decisions.size {
+    every earlier in 0..later {
+      comes_first(decisions[earlier].filing, decisions[later].filing)
+    }
+  }
+}
+
+proof fn channel_stays_in_order(decisions: [Decision], channel: Channel) {
+  require is_strictly_in_order(decisions)
+  claim is_strictly_in_order(on_channel(decisions, channel))
+
+  if decisions.size > 0 {
+    channel_stays_in_order(decisions[..decisions.size - 1], channel)
+  }
+}
+
+proof fn right_at(decisions: [Decision], place: Int, distance: Int) {
+  require 0 <= place < decisions.size
+  require is_right_for_channel(on_channel(decisions, decisions[place].filing.channel), distance)
+  claim decisions[place].clashes == rules.names_in_the_way(
+    on_channel(decisions[..place], decisions[place].filing.channel),
+    decisions[place].filing,
+    distance,
+  )
+
+  channel = decisions[place].filing.channel
+  earlier = on_channel(decisions[..place], channel)
+  whole = on_channel(decisions, channel)
+  prove identical(decisions, decisions[..place] + [decisions[place]] + decisions[place + 1..])
+  prove identical(whole, earlier + [decisions[place]] + on_channel(decisions[place + 1..], channel))
+  prove identical(whole[..earlier.size], earlier)
+    and identical(whole[earlier.size], decisions[place])
+}

@@ -1,0 +1,49 @@
+// What it means for a list of decisions to be right. Only claims use these definitions, and
+// guarantees.stet shows that the spec's rules follow from them.
+import ./contest { Decision }
+import ./filings { Bands, Channel, Filing, comes_first, too_close }
+
+// The decisions are in date order, and each is the one that the decisions before it call for.
+pub spec fn is_right(decisions: [Decision], bands: Bands) -> Bool {
+  is_in_order(decisions)
+    and (every decision in decisions { bands.distances.has(decision.filing.channel.band) })
+    and every place in 0..decisions.size {
+      decisions[place].clashes == names_in_the_way(
+        on_channel(decisions[..place], decisions[place].filing.channel),
+        decisions[place].filing,
+        distance_for(bands, decisions[place].filing.channel),
+      )
+    }
+}
+
+// The same, for the decisions of a single channel.
+pub spec fn is_right_for_channel(decisions: [Decision], distance: Int) -> Bool {
+  is_in_order(decisions) and every place in 0..decisions.size {
+    decisions[place].clashes
+      == names_in_the_way(decisions[..place], decisions[place].filing, distance)
+  }
+}
+
+pub spec fn is_in_order(decisions: [Decision]) -> Bool {
+  decisions.sorted((a, b) => comes_first(a.filing, b.filing))
+}
+
+pub spec fn has_distinct_names(decisions: [Decision]) -> Bool {
+  decisions.all_distinct(decision => decision.filing.name_bytes)
+}
+
+// The names of the holdings among `earlier` that are too close to `filing`.
+pub spec fn names_in_the_way(earlier: [Decision], filing: Filing, distance: Int) -> [Text] {
+  earlier
+    .filter(other => other.is_admitted() and too_close(other.filing, filing, distance))
+    .map(other => other.filing.name)
+}
+
+pub spec fn on_channel(decisions: [Decision], channel: Channel) -> [Decision] {
+  decisions.filter(decision => decision.filing.channel == channel)
+}
+
+// The 0 is never relied on, since `is_right` also says that each band is in the table.
+pub spec fn distance_for(bands: Bands, channel: Channel) -> Int {
+  bands.distances.get(channel.band) else 0
+}
