@@ -1,7 +1,81 @@
-// What follows from the claims of Contest and Index, in the spec's own terms. None of this is run.
-import ./contest { Contest, in_date_order }
-import ./filings { Channel, Filing, comes_first, too_close }
+// What follows from `is_right` and the claims of Contest and Index, in the spec's own terms. The
+// rules' numbers are those of NOTES.md. None of this is run.
+import ./contest { Contest, Decision, in_date_order }
+import ./filings { Bands, Channel, Filing, comes_first, too_close }
 import ./occupancy { Index }
+import ./rules {
+  distance_for, filings_of, has_distinct_names, is_right, names_in_the_way, on_channel,
+}
+
+part proofs/guarantees
+
+// The two are for one channel, and are too close for its band.
+pub spec fn clash(a: Filing, b: Filing, bands: Bands) -> Bool {
+  a.channel == b.channel and too_close(a, b, distance_for(bands, a.channel))
+}
+
+// Rule 2. No two filings in the register clash, whichever way round they're measured.
+pub proof fn register_has_no_clash(decisions: [Decision], bands: Bands, i: Size, j: Size) {
+  require is_right(decisions, bands), i != j, i < decisions.size, j < decisions.size
+  require decisions[i].is_admitted(), decisions[j].is_admitted()
+  claim not clash(decisions[i].filing, decisions[j].filing, bands)
+
+  clashes_are_earlier_holdings(decisions, bands, max(i, j))
+}
+
+// The register that admitting these filings one by one would give, over all channels.
+pub spec fn plain_register(filings: [Filing], bands: Bands) -> [Filing] {
+  last = filings.last() else return []
+  register = plain_register(filings[..filings.size - 1], bands)
+  if any holding in register { clash(holding, last, bands) } { register } else { register + [last] }
+}
+
+pub spec fn admitted_filings(decisions: [Decision]) -> [Filing] {
+  filings_of(decisions.filter(decision => decision.is_admitted()))
+}
+
+// Rule 3. The register is what admitting the filings one by one in date order would give.
+pub proof fn whole_register_is_that_of_date_order(decisions: [Decision], bands: Bands) {
+  require is_right(decisions, bands)
+  claim in_date_order(filings_of(decisions))
+  claim admitted_filings(decisions) == plain_register(filings_of(decisions), bands)
+
+  registers_agree_so_far(decisions, bands, decisions.size)
+}
+
+// Rule 3. A set of filings has only one right list of decisions, so the workers' order can't
+// matter.
+pub proof fn only_one_list_is_right(a: [Decision], b: [Decision], bands: Bands) {
+  require is_right(a, bands), is_right(b, bands), has_distinct_names(a)
+  require is_permutation(filings_of(a), filings_of(b))
+  claim a == b
+
+  only_one_order(filings_of(a), filings_of(b))
+  same_decisions(a, b, bands, a.size)
+}
+
+// Rule 5. Nobody loses to a filing that was itself rejected, was filed later or doesn't clash, and
+// no holding that's in the way goes unnamed.
+pub proof fn rejections_name_their_holdings(decisions: [Decision], bands: Bands, loser: Decision) {
+  require is_right(decisions, bands), has_distinct_names(decisions), decisions.has(loser)
+  claim every name in loser.clashes {
+    any winner in decisions { winner.filing.name == name and beats(winner, loser, bands) }
+  }
+
+  claim every winner in decisions {
+    if beats(winner, loser, bands) { loser.clashes.has(winner.filing.name) }
+  }
+
+  if decisions.find(loser) is some(place) { clashes_are_earlier_holdings(decisions, bands, place) }
+}
+
+pub spec fn beats(winner: Decision, loser: Decision, bands: Bands) -> Bool {
+  winner.is_admitted()
+    and comes_first(winner.filing, loser.filing)
+    and clash(winner.filing, loser.filing, bands)
+}
+
+// The rest is about the index, and so holds at every moment of an audit.
 
 // No two holdings on one channel are too close for its band, whichever way round they're measured.
 pub proof fn holdings_never_clash(index: Index, channel: Channel, i: Size, j: Size) {

@@ -2,12 +2,22 @@
 import ./contest { Contest, Decision, has_room_for, is_held_by }
 import ./filings { Bands, Channel, Filing, comes_first }
 import ./rules {
-  distance_for, has_distinct_names, is_in_order, is_right, is_right_for_channel, on_channel,
+  distance_for, filings_of, has_distinct_names, is_in_order, is_right, is_right_for_channel,
+  on_channel,
 }
 
 part proofs/occupancy
 
-pub type Index { pub readonly bands: Bands, pub readonly contests: Map<Channel, Contest> }
+pub type Index {
+  pub readonly bands: Bands,
+  pub readonly contests: Map<Channel, Contest>,
+  pub readonly submitted: ProofOnly<List<Filing>>,
+}
+  claim every filing: Filing {
+    @submitted.count_of(filing)
+      == @contests.values().sum(contest => contest.filings.count_of(filing))
+  }
+
   claim every channel, contest in @contests {
     @bands.distances.get(channel.band) == contest.distance
   }
@@ -20,12 +30,16 @@ pub spec fn filings_for(index: Index, channel: Channel) -> [Filing] {
   if index.contests.get(channel) is some(contest) { contest.filings } else { [] }
 }
 
-pub fn Index.new(take bands: Bands) -> Index { Index { bands, contests: Map() } }
+pub fn Index.new(take bands: Bands) -> Index {
+  claim identical(result.bands, old bands) and result.submitted.size == 0
+
+  Index { bands, contests: Map(), submitted: proof_only([]) }
+}
 
 // Returns true if `filing` is admitted for now. An earlier one that arrives later may evict it.
 pub fn Index.submit(edit self, take filing: Filing) -> Bool {
   require @bands.distances.has(filing.channel.band)
-  claim identical(@bands, old @bands)
+  claim identical(@bands, old @bands) and @submitted == old @submitted + [old filing]
   claim is_permutation(
     filings_for(self, old filing.channel),
     filings_for(old self, old filing.channel) + [old filing],
@@ -43,6 +57,7 @@ pub fn Index.submit(edit self, take filing: Filing) -> Bool {
 
   claim result == is_held_by(@contests[old filing.channel], old filing)
 
+  @submitted = proof_only(@submitted + [filing])
   distance = @bands.distances[filing.channel.band]
   edit contest = @contests.get_or_insert(filing.channel, Contest.new(distance))
   contest.enter(filing)
@@ -56,6 +71,7 @@ pub fn Index.decisions(self) -> List<Decision> {
       == @contests.values().sum(contest => contest.filings.count_of(filing))
   }
 
+  claim is_permutation(filings_of(result), @submitted)
   claim is_in_order(result)
   claim if has_distinct_names(result) { is_right(result, @bands) }
 

@@ -32,6 +32,10 @@ pub spec fn has_distinct_names(decisions: [Decision]) -> Bool {
   decisions.all_distinct(decision => decision.filing.name_bytes)
 }
 
+pub spec fn filings_of(decisions: [Decision]) -> [Filing] {
+  decisions.map(decision => decision.filing)
+}
+
 // The names of the holdings among `earlier` that are too close to `filing`.
 pub spec fn names_in_the_way(earlier: [Decision], filing: Filing, distance: Int) -> [Text] {
   earlier
