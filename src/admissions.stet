@@ -17,6 +17,8 @@ pub fn with_owner<R: Owned, E>(
   workers: fn() -> R fails E,
   watch: concurrent fn(Index) = watch_nothing,
 ) -> (R, Index) {
+  claim if succeeds { identical(result.1.bands, bands) }
+
   tasks.all(
     () => {
       result = workers()
@@ -30,6 +32,8 @@ pub fn with_owner<R: Owned, E>(
 pub fn watch_nothing(_index: Index) {}
 
 fn own_index(bands: Bands, watch: concurrent fn(Index)) -> Index {
+  claim identical(result.bands, bands)
+
   var index = Index.new(bands)
   mailbox.serve(Admissions, filing => {
     is_admitted = index.submit(filing)

@@ -7,6 +7,7 @@ import ./admissions { Admissions }
 import ./contest { Decision }
 import ./filings { Bands, Filing }
 import ./formats { Invalid }
+import ./rules { has_distinct_names, is_right }
 
 pub data BadFiling { name: Text, reason: Text }
 
@@ -15,10 +16,23 @@ pub data BadFilings { all: List<BadFiling> }
 
 // Returns a decision for each filing in `folder`, in order of precedence.
 pub fn audit_folder(folder: Path, bands: Bands) -> List<Decision> {
-  names = shuffled(io.list_names(folder).filter(name => not name.starts_with(".")))
+  claim if succeeds { is_right(result, bands) and has_distinct_names(result) }
+
+  // Each entry in the folder is decided once, unless it's hidden, and nothing else is.
+  claim if succeeds {
+    any io.list_names(path) returned listed {
+      path == folder
+        and is_permutation(
+          result.map(decision => decision.filing.name),
+          listed.filter(name => not name.starts_with(".")),
+        )
+    }
+  }
+
+  names = io.list_names(folder).filter(name => not name.starts_with("."))
   with Admissions = mailbox.new() {
     (problems, index) = admissions.with_owner(bands, () => {
-      cores.map(names, name => audit_filing(folder, name, bands))
+      cores.map(shuffled(names), name => audit_filing(folder, name, bands))
     })
 
     bad_filings = problems.filter_map(problem => problem)
@@ -26,8 +40,29 @@ pub fn audit_folder(folder: Path, bands: Bands) -> List<Decision> {
       fail BadFilings { all: bad_filings.sorted_by(bad => bad.name[..]) }
     }
 
-    index.decisions()
+    decisions = index.decisions()
+    if not decides_each_once(decisions, names) { panic("a filing was lost or decided twice") }
+    decisions
   }
+}
+
+// A proof can't follow a filing through the mailbox, so each audit checks what came out of it.
+fn decides_each_once(decisions: [Decision], names: [Text]) -> Bool {
+  claim if result {
+    has_distinct_names(decisions)
+      and is_permutation(decisions.map(decision => decision.filing.name), names)
+  }
+
+  var seen = Set<List<u8>>()
+  for place, decision in decisions {
+    invariant has_distinct_names(decisions[..place])
+    invariant every done in 0..place { seen.has(decisions[done].filing.name_bytes) }
+
+    if seen.has(decision.filing.name_bytes) { return false }
+    seen.add(decision.filing.name_bytes)
+  }
+
+  decisions.map(decision => copy decision.filing.name).sorted() == names.sorted()
 }
 
 // The order can't change the result, but it can change the work. If a chain of neighbours arrived

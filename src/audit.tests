@@ -24,6 +24,16 @@ test "whatever the workers' order or the disk does, an audit is right or it fail
   expect decisions == admit_one_by_one(filings)
 }
 
+test "the last check notices a filing that's lost, repeated or from nowhere" {
+  [a, b, c] = admit_one_by_one(["a", "b", "c"].map(name => filing_at(name, 0, day: 1)))
+    else panic("three decisions")
+  expect decides_each_once([b, a], ["a", "b"])
+  expect not decides_each_once([a], ["a", "b"])
+  expect not decides_each_once([a, a], ["a", "b"])
+  expect not decides_each_once([a, a], ["a", "a"])
+  expect not decides_each_once([a, c], ["a", "b"])
+}
+
 // The first name of each pair wins. It wouldn't if the comment's way of comparing them were used.
 fn tied_names() -> ([u8], [u8]) {
   each(

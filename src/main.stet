@@ -9,6 +9,7 @@ import ./contest { Decision }
 import ./filings { Bands }
 import ./formats { Invalid }
 import ./reports
+import ./rules { has_distinct_names, is_right }
 
 // Audits a folder of licence filings, and writes the register, the rejections and a tally.
 data Options {
@@ -32,6 +33,12 @@ data Failure { exit: Exit, message: Text }
 // Reports are only saved for an audit that succeeded, and nothing else changes a file.
 claim before save_reports(_, decisions) { audit.audit_folder returned decisions }
 claim never uses files except [files.read, save_reports]
+
+// What's saved is right for the auditor's own table of bands.
+claim before save_reports(_, decisions) {
+  has_distinct_names(decisions)
+    and any formats.parse_bands(_) returned bands { is_right(decisions, bands) }
+}
 
 fn main() -> u8 {
   options = cli.read<Options>("filing-audit") catch e { return cli.report(e) }
