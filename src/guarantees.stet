@@ -4,7 +4,8 @@ import ./contest { Contest, Decision, in_date_order }
 import ./filings { Bands, Channel, Filing, comes_first, too_close }
 import ./occupancy { Index }
 import ./rules {
-  distance_for, filings_of, has_distinct_names, is_right, names_in_the_way, on_channel,
+  admitted_in, distance_for, filings_of, has_distinct_names, is_right, names_in_the_way, on_channel,
+  rejected_in,
 }
 
 part proofs/guarantees
@@ -31,7 +32,7 @@ pub spec fn plain_register(filings: [Filing], bands: Bands) -> [Filing] {
 }
 
 pub spec fn admitted_filings(decisions: [Decision]) -> [Filing] {
-  filings_of(decisions.filter(decision => decision.is_admitted()))
+  filings_of(admitted_in(decisions))
 }
 
 // Rule 3. The register is what admitting the filings one by one in date order would give.
@@ -52,6 +53,11 @@ pub proof fn only_one_list_is_right(a: [Decision], b: [Decision], bands: Bands) 
 
   only_one_order(filings_of(a), filings_of(b))
   same_decisions(a, b, bands, a.size)
+}
+
+// Rule 4. The register has a row for each of the first, and the rejections for each of the second.
+pub proof fn each_decision_is_in_one_report(decisions: [Decision]) {
+  claim is_permutation(admitted_in(decisions) + rejected_in(decisions), decisions)
 }
 
 // Rule 5. Nobody loses to a filing that was itself rejected, was filed later or doesn't clash, and

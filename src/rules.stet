@@ -36,6 +36,14 @@ pub spec fn filings_of(decisions: [Decision]) -> [Filing] {
   decisions.map(decision => decision.filing)
 }
 
+pub spec fn admitted_in(decisions: [Decision]) -> [Decision] {
+  decisions.filter(decision => decision.is_admitted())
+}
+
+pub spec fn rejected_in(decisions: [Decision]) -> [Decision] {
+  decisions.filter(decision => not decision.is_admitted())
+}
+
 // The names of the holdings among `earlier` that are too close to `filing`.
 pub spec fn names_in_the_way(earlier: [Decision], filing: Filing, distance: Int) -> [Text] {
   earlier
