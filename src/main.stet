@@ -54,10 +54,7 @@ fn run(options: Options) {
   check_destination(out, filings)
   decisions = decide(filings, read_bands(options.bands.path()))
   save_reports(out, decisions)
-
-  admitted = decisions.count(decision => decision.is_admitted())
-  total = decisions.size.with_noun("filing", "filings")
-  Console.print("{total}: {admitted} admitted, {decisions.size - admitted} rejected")
+  Console.print(reports.summary(decisions))
 }
 
 // The next audit would take reports among the filings for a bad filing.

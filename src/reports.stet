@@ -1,9 +1,10 @@
-// The three reports, as CSV.
+// The three reports, as CSV, and the line that sums them up.
 import csv
 import ./contest { Decision }
 import ./filings { Filing }
 import ./rules { admitted_in, rejected_in }
 import ./sheets { Sheet, has_rows }
+import ./tallies { RegionCounts }
 
 pub spec fn register_rows(decisions: [Decision]) -> [List<Text>] {
   [filing_columns] + admitted_in(decisions).map(decision => row_for(decision.filing))
@@ -43,17 +44,43 @@ pub fn rejections(decisions: [Decision]) -> Text {
   sheet.into_text()
 }
 
+pub spec fn tally_rows(lines: [RegionCounts]) -> [List<Text>] {
+  [tally_columns] + lines.map(line => tally_row(line))
+}
+
+spec fn tally_row(line: RegionCounts) -> List<Text> {
+  [line.region, "{line.counts.filings}", "{line.counts.admitted}", "{line.counts.rejected}"]
+}
+
 pub fn tally(decisions: [Decision]) -> Text {
-  var sheet = new_sheet(["region", "filings", "admitted", "rejected"])
-  by_region = decisions.group_by(decision => copy decision.filing.region)
-  for region in by_region.keys().sorted() {
-    total = by_region[region].size
-    admitted = by_region[region].count(decision => decision.is_admitted())
-    sheet.add([region, "{total}", "{admitted}", "{total - admitted}"])
+  claim has_rows(result, tally_rows(tallies.count_by_region(decisions)))
+  claim csv.is_formula_free(result)
+
+  lines = tallies.count_by_region(decisions)
+  var sheet = new_sheet(tally_columns)
+  for done, line in lines {
+    invariant sheet.rows == tally_rows(lines[..done])
+
+    counts = line.counts
+    sheet.add([line.region, "{counts.filings}", "{counts.admitted}", "{counts.rejected}"])
   }
 
   sheet.into_text()
 }
+
+// The line that's printed once the reports are saved.
+pub fn summary(decisions: [Decision]) -> Text {
+  claim result.ends_with(
+    ": {admitted_in(decisions).size} admitted, {rejected_in(decisions).size} rejected"
+  )
+  claim result.starts_with(decimal_with_commas(decisions.size) + " filing")
+
+  counts = tallies.count(decisions)
+  total = counts.filings.with_noun("filing", "filings")
+  "{total}: {counts.admitted} admitted, {counts.rejected} rejected"
+}
+
+const tally_columns: List<Text> = ["region", "filings", "admitted", "rejected"]
 
 const filing_columns: List<Text> = [
   "filing", "region", "band", "channel", "easting", "northing", "radius", "filed",

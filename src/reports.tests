@@ -49,3 +49,17 @@ test "a negative coordinate stays a number" {
   rows = csv.rows(register([Decision { filing: filing_at("a", -5, day: 4), clashes: [] }]), ',')
   expect rows[1] == ["a", "North", "UHF", "21", "-5", "0", "10", "2027-01-04"]
 }
+
+test "regions are compared as they're spelled" {
+  expect tally([decided("a", "north"), decided("b", "North")])
+    == "region,filings,admitted,rejected\nNorth,1,1,0\nnorth,1,1,0\n"
+}
+
+test "the summary counts the admitted and the rejected" {
+  expect summary([decided("a", "North")]) == "1 filing: 1 admitted, 0 rejected"
+  expect summary([
+    decided("a", "North"),
+    decided("b", "South", ["a"]),
+    decided("c", "North", ["a"]),
+  ]) == "3 filings: 1 admitted, 2 rejected"
+}
