@@ -50,6 +50,13 @@ fn main() -> u8 {
 }
 
 fn run(options: Options) {
+  // The counts are printed only once the reports are saved, and are of the same decisions.
+  claim before Console.print(line) {
+    any save_reports(_, decisions) returned _ { line == reports.summary(decisions) }
+  }
+
+  claim if succeeds { save_reports returned _ and Console.print called }
+
   (filings, out) = (options.filings.path(), options.out.path())
   check_destination(out, filings)
   decisions = decide(filings, read_bands(options.bands.path()))
@@ -93,14 +100,33 @@ fn decide(filings: Path, bands: Bands) -> List<Decision> {
 
 // The folder has to be new, and appears whole or not at all, so its reports come from one audit.
 fn save_reports(out: Path, decisions: [Decision]) {
+  // Each report goes under its own name, and none is left out.
+  claim before add_report(_, name, text) {
+    (name == "register.csv" and text == reports.register(decisions))
+      or (name == "rejections.csv" and text == reports.rejections(decisions))
+      or (name == "tally.csv" and text == reports.tally(decisions))
+  }
+
+  claim if succeeds {
+    add_report(name: "register.csv") returned _
+      and add_report(name: "rejections.csv") returned _
+      and add_report(name: "tally.csv") returned _
+  }
+
+  claim never uses file_trees.TreeWriter.add_file except [add_report]
+
   options = system.TreeOptions { max_total_bytes: Size.largest(), mode: 0o666 }
   file_trees.save_tree_with(out, options, (edit tree) => {
-    tree.add_file("register.csv", add => add(reports.register(decisions)))
-    tree.add_file("rejections.csv", add => add(reports.rejections(decisions)))
-    tree.add_file("tally.csv", add => add(reports.tally(decisions)))
+    add_report(edit tree, "register.csv", reports.register(decisions))
+    add_report(edit tree, "rejections.csv", reports.rejections(decisions))
+    add_report(edit tree, "tally.csv", reports.tally(decisions))
   }) catch e {
     fail Failure { exit: :cannot_save, message: "can't create --out: {e}" }
   }
+}
+
+fn add_report(edit tree: file_trees.TreeWriter, name: Str, text: Str) {
+  tree.add_file(name, add => add(text))
 }
 
 fn complaint(message: Str) -> LogLine { "filing-audit: {system.unquoted_line(message)}" }
