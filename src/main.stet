@@ -115,6 +115,11 @@ fn save_reports(out: Path, decisions: [Decision]) {
 
   claim never uses file_trees.TreeWriter.add_file except [add_report]
 
+  // The save is never allowed to take over a folder, even an empty one, or to skip the sync.
+  claim before file_trees.save_tree_with(_, allowed, _) {
+    not allowed.replace_target and not allowed.allow_empty_target and allowed.durable
+  }
+
   options = system.TreeOptions { max_total_bytes: Size.largest(), mode: 0o666 }
   file_trees.save_tree_with(out, options, (edit tree) => {
     add_report(edit tree, "register.csv", reports.register(decisions))

@@ -38,6 +38,25 @@ expect_text reports/rejections.csv 'a.json,North,UHF,21,0,0,10,2027-01-03,b.json
 expect_exit 3 "$PROGRAM" in --bands bands.csv --out reports
 expect_text err 'already exists'
 
+# Nothing that has the name already is replaced or followed, however empty it is.
+mkdir empty_folder
+: > empty_file
+ln -s elsewhere link
+for taken in empty_folder empty_file link; do
+  expect_exit 3 "$PROGRAM" in --bands bands.csv --out "$taken"
+  expect_text err 'already exists'
+done
+[ -z "$(ls -A empty_folder)" ]
+[ -f empty_file ]
+[ ! -e elsewhere ]
+
+expect_exit 3 "$PROGRAM" in --bands bands.csv --out missing/reports
+[ ! -e missing ]
+
+ln -s in alias
+expect_exit 2 "$PROGRAM" in --bands bands.csv --out alias/reports
+expect_text err 'inside the folder of filings'
+
 # A tie goes by the bytes of the names, even where one of them is in Latin-1 and not UTF-8.
 mkdir ties
 cp in/a.json "ties/$(printf '\243').json"
@@ -48,9 +67,11 @@ expect_text tied/rejections.csv 'é.json,North'
 # None of these may hang the audit, or be passed over.
 mkfifo in/pipe
 ln -s nowhere in/dangling
+ln -s ../ties/é.json in/outside
 expect_exit 1 "$PROGRAM" in --bands bands.csv --out second
 expect_text err "\"pipe\": isn't a file"
 expect_text err '"dangling": no such file or folder'
+expect_text err '"outside": access is denied'
 [ ! -e second ]
 
 expect_exit 0 "$PROGRAM" --help
