@@ -24,6 +24,13 @@ test "whatever the workers' order or the disk does, an audit is right or it fail
   expect decisions == admit_one_by_one(filings)
 }
 
+// The test above would pass if audits failed whenever the workers took an unusual order.
+test "with a sound disk, an audit succeeds in any order of the workers" {
+  filings = List.filled_by(5, i => filing_at("f{i}", 20 * i, day: 5 - i))
+  save_filings(filings)
+  expect simulate(only: [], () => audit()) == admit_one_by_one(filings)
+}
+
 test "the last check notices a filing that's lost, repeated or from nowhere" {
   [a, b, c] = admit_one_by_one(["a", "b", "c"].map(name => filing_at(name, 0, day: 1)))
     else panic("three decisions")

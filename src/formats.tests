@@ -1,4 +1,4 @@
-import ./samples { january }
+import ./samples { band_table, filing_at, form_of, january, sample_bands }
 
 const table_text = "band,coordination_distance\nVHF,5\nUHF, 10\n"
 const form = """
@@ -18,6 +18,29 @@ fn table_problem(text: Str) -> Text {
 
 test "the table gives each band its distance" {
   expect parse_bands(table_text).distances == Map.of_pairs([("VHF", 5), ("UHF", 10)])
+}
+
+test "a table's columns go by their names, and a distance may be 0" {
+  expect parse_bands(band_table) == sample_bands
+  expect parse_bands("coordination_distance,band\n0,7\n").distances == Map.of_pairs([("7", 0)])
+}
+
+test "any site, radius, channel and date is read exactly" (area: Area, number: ChannelNumber) {
+  filed = each(time.Date.of(1, 1, 1), time.Date.of(2028, 2, 29), time.Date.of(9999, 12, 31))
+    else panic("a real date")
+  filing = Filing {
+    ..filing_at("f", 0, day: 1),
+    channel: Channel { band: "UHF", number },
+    area,
+    filed,
+  }
+
+  expect parse_filing("f", form_of(filing), sample_bands) == filing
+}
+
+test "a filing needs all seven fields" {
+  field = each("region", "band", "channel", "easting", "northing", "radius", "filed")
+  expect problem_with(field, "other") == "\"{field}\": is needed"
 }
 
 test "a filing's fields are read, and any others are skipped" {

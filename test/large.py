@@ -45,18 +45,24 @@ def clash(a, b):
     return (a["easting"] - b["easting"]) ** 2 + (a["northing"] - b["northing"]) ** 2 <= reach ** 2
 
 
+def marked(cell):
+    """A spreadsheet could take a leading line break for the start of a formula."""
+    return "'" + cell if cell.startswith("\n") else cell
+
+
 def plain_audit(filings):
     holdings = collections.defaultdict(list)
     counts = collections.defaultdict(lambda: [0, 0, 0])
     register, rejections = [], []
-    for name, new in sorted(filings.items(), key=lambda item: (item[1]["filed"], item[0])):
+    for name in sorted(filings, key=lambda name: (filings[name]["filed"], name.encode())):
+        new = filings[name]
         on_channel = holdings[new["band"], new["channel"]]
         clashes = [other for other in on_channel if clash(filings[other], new)]
-        row = [name] + [str(value) for value in new.values()]
+        row = [marked(name)] + [str(value) for value in new.values()]
         counts[new["region"]][0] += 1
         counts[new["region"]][2 if clashes else 1] += 1
         if clashes:
-            rejections.append(row + [" / ".join(clashes)])
+            rejections.append(row + [marked(" / ".join(clashes))])
         else:
             on_channel.append(name)
             register.append(row)
@@ -64,27 +70,46 @@ def plain_audit(filings):
     return dict(register=register, rejections=rejections, tally=tally)
 
 
-def check(folder, forms):
-    filings = {f"{i:06}.json": form for i, form in enumerate(forms)}
+def numbered(forms):
+    return {f"{i:06}.json": form for i, form in enumerate(forms)}
+
+
+def ties(size, rng):
+    """Crowded filings from just two days, with names that collations disagree about, or that need
+    quotes in a CSV file."""
+    pieces = ["a", "B", "z", "é", "Ø", "\uff21", "\U0001f4fb", "9", "10", "_", " ", ",", '"', "\n"]
+    return {
+        "".join(rng.choices(pieces, k=3)) + f"#{i}":
+            filing(rng.randrange(2_000), 0, 10, rng.randrange(2), region=rng.choice(pieces[:7]))
+        for i in range(size)
+    }
+
+
+def check(folder, filings):
     os.mkdir(folder)
     for name, form in filings.items():
-        with open(f"{folder}/{name}", "w") as file:
+        with open(f"{folder}/{name}".encode(), "w") as file:
             json.dump(form, file)
     expected = plain_audit(filings)
+    admitted, rejected = len(expected["register"]), len(expected["rejections"])
+    summary = f"{len(filings):,} filings: {admitted} admitted, {rejected} rejected\n"
 
     for cores, settings in [("one", {"STET_CORES": "1"}), ("all", {})]:
         out = f"{folder}-{cores}"
         started = time.monotonic()
-        subprocess.run([os.environ["PROGRAM"], folder, "--bands", "bands.csv", "--out", out],
-                       env={**os.environ, **settings}, check=True, timeout=60)
+        printed = subprocess.check_output(
+            [os.environ["PROGRAM"], folder, "--bands", "bands.csv", "--out", out],
+            env={**os.environ, **settings}, text=True, timeout=60)
+        assert printed == summary, f"{out}: printed {printed!r}"
         print(f"{out}: {time.monotonic() - started:.2f} s", flush=True)
         for report, rows in expected.items():
-            with open(f"{out}/{report}.csv", newline="") as file:
+            with open(f"{out}/{report}.csv", newline="", encoding="utf-8") as file:
                 assert list(csv.reader(file))[1:] == rows, f"{out}/{report}.csv is wrong"
 
 
 with open("bands.csv", "w", newline="") as bands:
     csv.writer(bands).writerows([("band", "coordination_distance"), *DISTANCES.items()])
-check("quarter", quarter(20_000, random.Random(1)))
-check("pile", pile(5_000))
-check("chain", chain(5_000))
+check("quarter", numbered(quarter(20_000, random.Random(1))))
+check("pile", numbered(pile(5_000)))
+check("chain", numbered(chain(5_000)))
+check("ties", ties(1_000, random.Random(2)))
