@@ -77,6 +77,7 @@ pub fn Index.decisions(self) -> List<Decision> {
 
   var decisions = List<Decision>()
   for channel, contest in @contests {
+    // Each channel so far is right by itself, and no channel comes up twice.
     invariant is_right_by_channel(decisions, @bands)
     invariant every decision in decisions { not _rest.has(decision.filing.channel) }
 
@@ -87,7 +88,6 @@ pub fn Index.decisions(self) -> List<Decision> {
 
   spec unsorted = decisions
   decisions.sort_with((a, b) => a.filing.precedes(b.filing))
-  prove is_in_order(decisions)
   proof if has_distinct_names(decisions) { merging_is_right(decisions, unsorted, @bands) }
   decisions
 }

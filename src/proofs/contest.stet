@@ -43,7 +43,6 @@ proof fn decisions_are_right(contest: Contest, decisions: [Decision]) {
     decisions[place].clashes
       == names_in_the_way(decisions[..place], decisions[place].filing, contest.distance)
   } by {
-    prove identical(decisions[place].filing, contest.filings[place])
     blocking_names_are_in_the_way(contest, decisions, place, place)
   }
 }

@@ -49,9 +49,7 @@ proof fn registers_agree_so_far(decisions: [Decision], bands: Bands, count: Int)
   if count > 0 {
     registers_agree_so_far(decisions, bands, count - 1)
     (earlier, last) = (decisions[..count - 1], decisions[count - 1])
-    prove last.clashes == names_for(earlier, last.filing, bands)
     register_grows(earlier, last, bands)
-    prove identical(decisions[..count], earlier + [last])
   }
 }
 
@@ -60,7 +58,6 @@ proof fn register_grows(earlier: [Decision], last: Decision, bands: Bands) {
   require last.clashes == names_for(earlier, last.filing, bands)
   claim admitted_filings(earlier + [last]) == plain_register(filings_of(earlier + [last]), bands)
 
-  members_of_names(earlier, last.filing, bands)
   prove last.is_admitted()
     == every other in earlier { not is_in_the_way(other, last.filing, bands) }
   prove last.is_admitted()
@@ -73,10 +70,5 @@ proof fn same_decisions(a: [Decision], b: [Decision], bands: Bands, count: Int) 
   require 0 <= count <= a.size
   claim a[..count] == b[..count]
 
-  if count > 0 {
-    same_decisions(a, b, bands, count - 1)
-    prove identical(a[..count - 1], b[..count - 1])
-    prove identical(a[count - 1].filing, b[count - 1].filing)
-    prove a[count - 1].clashes == b[count - 1].clashes
-  }
+  if count > 0 { same_decisions(a, b, bands, count - 1) }
 }

@@ -51,8 +51,9 @@ proof fn merging_keeps_a_channel(merged: [Decision], unsorted: [Decision], chann
   claim identical(on_channel(merged, channel), on_channel(unsorted, channel))
 
   permutation_filter(unsorted, merged, decision => decision.filing.channel == channel)
-  prove is_strictly_in_order(merged)
   channel_stays_in_order(merged, channel)
+
+  // With no ties, a channel's decisions have only one order, so the merge can't have changed it.
   permutation_sorted(
     on_channel(unsorted, channel),
     on_channel(merged, channel),
@@ -89,8 +90,5 @@ proof fn right_at(decisions: [Decision], place: Int, distance: Int) {
   channel = decisions[place].filing.channel
   earlier = on_channel(decisions[..place], channel)
   whole = on_channel(decisions, channel)
-  prove identical(decisions, decisions[..place] + [decisions[place]] + decisions[place + 1..])
   prove identical(whole, earlier + [decisions[place]] + on_channel(decisions[place + 1..], channel))
-  prove identical(whole[..earlier.size], earlier)
-    and identical(whole[earlier.size], decisions[place])
 }
