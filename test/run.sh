@@ -64,6 +64,17 @@ cp in/a.json ties/é.json
 expect_exit 0 "$PROGRAM" ties --bands bands.csv --out tied
 expect_text tied/rejections.csv 'é.json,North'
 
+# A stray file that's larger than memory is named like any other bad one. It takes no disk space.
+mkdir stray
+cp in/a.json stray
+truncate -s 1T stray/backup.img
+expect_exit 1 "$PROGRAM" stray --bands bands.csv --out third
+expect_text err '"backup.img": is larger than'
+expect_exit 2 "$PROGRAM" in --bands stray/backup.img --out third
+expect_text err "it's too large"
+[ ! -e third ]
+rm stray/backup.img
+
 # None of these may hang the audit, or be passed over.
 mkfifo in/pipe
 ln -s nowhere in/dangling
