@@ -40,6 +40,19 @@ claim before save_reports(_, decisions) {
     and any formats.parse_bands(_) returned bands { is_right(decisions, bands) }
 }
 
+// No file can use up memory by its size alone. These are the only ways that one is read.
+claim before io.read(_, max_bytes) { 0 <= max_bytes <= formats.max_file_bytes }
+claim before io.read_text(_, max_bytes) { 0 <= max_bytes <= formats.max_file_bytes }
+
+claim never uses files.read except [
+  io.read,
+  io.read_text,
+  io.stat,
+  io.list_names,
+  io.is_within,
+  save_reports,
+]
+
 fn main() -> u8 {
   options = cli.read<Options>("filing-audit") catch e { return cli.report(e) }
   run(options) catch failure {
