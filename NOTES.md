@@ -8,6 +8,7 @@
 - **What becomes of a filing that can't be read?** It can't be admitted, a rejection has to name a holding, and leaving it out could give its channel to a later filing. So today the audit lists every such file and writes nothing.
 - **Do earlier quarters' holdings count?** Today the index starts empty. To have them count, put their filings in the folder too.
 - **Does a rejection name one holding or all of them?** Today it names every earlier admitted holding that it clashes with, which meets either reading.
+- **How large can a filing be?** The spec sets no limit, but a stray file that's larger than memory would end the audit without being named. Today a filing or a table of bands over 64 MiB is refused.
 
 ## Rules that must always hold
 1. Two areas count as far enough apart exactly when the squared distance between their sites exceeds the square of the two radii plus the coordination distance.

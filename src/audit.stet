@@ -92,5 +92,9 @@ fn read_filing(folder: Path, name: Str, bands: Bands) -> Filing {
 
   // Reading a named pipe would wait forever.
   if io.stat(path) is some(stat) and stat.kind != :file { fail Invalid { reason: "isn't a file" } }
-  formats.parse_filing(name, io.read(path), bands)
+  contents = io.read(path, formats.max_file_bytes) catch io.Error { reason: :too_large, .. } {
+    fail Invalid { reason: "is larger than {formats.max_file_mib} MiB" }
+  }
+
+  formats.parse_filing(name, contents, bands)
 }

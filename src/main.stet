@@ -89,7 +89,7 @@ fn check_destination(out: Path, filings: Path) {
 }
 
 fn read_bands(path: Path) -> Bands {
-  formats.parse_bands(io.read_text(path)) catch e {
+  formats.parse_bands(io.read_text(path, formats.max_file_bytes)) catch e {
     message = match e {
       Invalid(invalid) => "--bands: {invalid.reason}"
       io.Error(failure) => "{failure}"

@@ -75,6 +75,20 @@ expect_text err "it's too large"
 [ ! -e third ]
 rm stray/backup.img
 
+# A filing may fill 64 MiB with an attachment, and not a byte more.
+{
+  printf '{"scan": "'
+  head -c $((67108864 - 11 - $(wc -c < in/a.json))) /dev/zero | tr '\0' x
+  printf '",'
+  tail -c +2 in/a.json
+} > stray/a.json
+expect_exit 0 "$PROGRAM" stray --bands bands.csv --out third
+expect_text out '1 filing: 1 admitted'
+echo >> stray/a.json
+expect_exit 1 "$PROGRAM" stray --bands bands.csv --out fourth
+expect_text err '"a.json": is larger than 64 MiB'
+rm -r stray
+
 # None of these may hang the audit, or be passed over.
 mkfifo in/pipe
 ln -s nowhere in/dangling
