@@ -83,6 +83,16 @@ test "a full disk is reported" with scenarios {
   })
 }
 
+test "an audit that saves its reports succeeds, even if nobody reads the counts" with scenarios {
+  with_tool(() => {
+    process = scenarios.start_command(command, has_piped_output: true)
+    process.close_output()
+    expect process.wait_for_exit(10s) == 0
+    expect process.stderr().contains("the reports are saved, but the counts can't be printed")
+    expect read_file("out/tally.csv") is not none
+  })
+}
+
 test "whatever fails, there are three reports or none" with scenarios {
   with_tool(() => check_all_or_nothing(command))
 }

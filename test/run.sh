@@ -38,6 +38,11 @@ expect_text reports/rejections.csv 'a.json,North,UHF,21,0,0,10,2027-01-03,b.json
 expect_exit 3 "$PROGRAM" in --bands bands.csv --out reports
 expect_text err 'already exists'
 
+# The reports are saved, so the audit has succeeded even if its counts can't be printed.
+expect_exit 0 sh -c '"$PROGRAM" in --bands bands.csv --out unprinted > /dev/full'
+expect_text err "the reports are saved, but the counts can't be printed"
+cmp reports/register.csv unprinted/register.csv
+
 # Nothing that has the name already is replaced or followed, however empty it is.
 mkdir empty_folder
 : > empty_file
