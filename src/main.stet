@@ -53,7 +53,13 @@ claim never uses files.read except [
   save_reports,
 ]
 
+// A print that fails ends the program with a code of its own, whatever main returns.
+claim never uses Console except [cli.read, cli.report]
+
 fn main() -> u8 {
+  // Apart from --help and wrong options, the exit code is 0 exactly if the reports were saved.
+  claim (result == 0) == (save_reports returned _) or cli.report called
+
   options = cli.read<Options>("filing-audit") catch e { return cli.report(e) }
   run(options) catch failure {
     return io.report(failure.exit.code, complaint(failure.message))
