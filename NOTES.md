@@ -29,4 +29,4 @@
 - `--out` can't be inside the folder of filings, and the folder above it has to exist.
 - In the reports, a `'` is put before any text that a spreadsheet would run as a formula.
 - If a file's name isn't UTF-8, the reports show a private-use character for each bad byte. Ties still go by the name's own bytes.
-- Rejections don't change the exit code, which is 0 once the reports are saved.
+- Rejections don't change the exit code, which is 0 once the reports are saved. If the counts can't be printed, standard error says so, and it's still 0.

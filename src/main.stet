@@ -53,8 +53,8 @@ claim never uses files.read except [
   save_reports,
 ]
 
-// A print that fails ends the program with a code of its own, whatever main returns.
-claim never uses Console except [cli.read, cli.report]
+// Any other print would end the program with a code of its own if it failed.
+claim never uses Console except [cli.read, cli.report, io.write_stdout]
 
 fn main() -> u8 {
   // Apart from --help and wrong options, the exit code is 0 exactly if the reports were saved.
@@ -70,17 +70,21 @@ fn main() -> u8 {
 
 fn run(options: Options) {
   // The counts are printed only once the reports are saved, and are of the same decisions.
-  claim before Console.print(line) {
-    any save_reports(_, decisions) returned _ { line == reports.summary(decisions) }
+  claim before io.write_stdout(line) {
+    any save_reports(_, decisions) returned _ { line == reports.summary(decisions) + "\n" }
   }
 
-  claim if succeeds { save_reports returned _ and Console.print called }
+  claim if succeeds { save_reports returned _ and io.write_stdout called }
 
   (filings, out) = (options.filings.path(), options.out.path())
   check_destination(out, filings)
   decisions = decide(filings, read_bands(options.bands.path()))
   save_reports(out, decisions)
-  Console.print(reports.summary(decisions))
+
+  // A retry would only be refused, since --out now exists, so this isn't a failure.
+  io.write_stdout(reports.summary(decisions) + "\n") catch e {
+    Log.line(complaint("the reports are saved, but the counts can't be printed: {e.reason}"))
+  }
 }
 
 // The next audit would take reports among the filings for a bad filing.
