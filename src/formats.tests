@@ -68,6 +68,19 @@ test "a filing is refused with the field at fault" {
   expect problem_with("}", "") == "must be JSON, but ends too soon"
 }
 
+test "a region is read as it's spelled, or refused" {
+  expect problem_with("North", each(`North\ud800`, `North\udc00`)).contains("surrogate")
+
+  filing = parse_filing("f", form.replace("North", `M\u00f4n \ud83d\udcfb`), sample_bands)
+  expect filing.region == "Môn 📻"
+}
+
+test "a flaw in a field that's skipped doesn't matter, and nor does a point after a number" {
+  expect problem_with("Ness", `\ud83d`) == "none"
+  expect problem_with("}", `, "licensee": null}`) == "none"
+  expect problem_with("500", "500.0") == "none"
+}
+
 test "a table of bands has to give each band one distance" {
   header = "band,coordination_distance\n"
   expect table_problem("{header}A,1\nA,2") == `the band "A" is listed twice`
