@@ -55,7 +55,10 @@ pub fn parse_filing(name: Str, contents: [u8], bands: Bands) -> Filing {
     result.name == name and bands.distances.has(result.channel.band)
   }
 
-  form = json.decode<Form>(contents) catch e { fail Invalid { reason: "{e}" } }
+  form = json.decode_strict<Form>(contents, ignores_unknown_names: true) catch e {
+    fail Invalid { reason: "{e}" }
+  }
+
   if not bands.distances.has(form.band) {
     fail Invalid { reason: "the band {json.quote(form.band)} isn't in the table of bands" }
   }
