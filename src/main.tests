@@ -54,6 +54,17 @@ test "bad filings are all listed, and nothing is written" with scenarios {
   })
 }
 
+test "a filing with a hidden name doesn't lose its channel unnoticed" with scenarios {
+  with_tool(() => {
+    write_file("in/.first.json", form_of(filing_at("first", 0, day: 1)))
+    expect run_command(command) == refusal(1, [
+      `".first.json": is a filing, but its name begins with a dot`,
+      "1 filing can't be used, so nothing was written",
+    ])
+    expect read_file("out/register.csv") is none
+  })
+}
+
 test "an audit doesn't start without its inputs" with scenarios {
   with_tool(() => {
     expect run_command("gone --bands bands.csv --out out")
