@@ -65,6 +65,38 @@ test "a tie goes to the file name that sorts first, byte by byte" {
   expect decisions[0].is_admitted() and decisions[1].clashes == [winner]
 }
 
+// The parts of names by which a program might take a file for a backup, a draft or something else.
+table NamePart | text: Str {
+  dot          | "."
+  underscore   | "_"
+  tilde        | "~"
+  hash         | "#"
+  dash         | "-"
+  space        | " "
+  letter       | "a"
+  json         | ".json"
+  backup       | ".bak"
+  temporary    | ".tmp"
+}
+
+type NameParts = List<NamePart> where 1 <= it.size <= 4
+
+test "whatever a filing is called, it's decided or the audit fails and names it" (
+  parts: NameParts,
+) {
+  name = parts.map(part => part.text).join("")
+  if name is "." | ".." { return }  // No file can have these names.
+
+  filings = [filing_at(name, 0, day: 1), filing_at("later", 0, day: 2)]
+  save_filings(filings)
+  decisions = audit() catch BadFilings(bad) {
+    expect name.starts_with(".") and bad.all.map(filing => copy filing.name) == [name]
+    return
+  }
+
+  expect decisions == admit_one_by_one(filings)
+}
+
 test "every bad filing is reported, and hidden files are skipped" {
   save_filings([filing_at("good", 0, day: 1), filing_at("private", 0, day: 1)])
   io.save("in/.DS_Store", "")
