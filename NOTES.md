@@ -8,6 +8,7 @@
 - **What becomes of a filing that can't be read?** It can't be admitted, a rejection has to name a holding, and leaving it out could give its channel to a later filing. So today the audit lists every such file and writes nothing.
 - **Do earlier quarters' holdings count?** Today the index starts empty. To have them count, put their filings in the folder too.
 - **Does a rejection name one holding or all of them?** Today it names every earlier admitted holding that it clashes with, which meets either reading.
+- **Does a file whose name begins with a dot count?** It may be a filing, or another program's copy of one. Today the audit refuses it as a bad filing if it holds a good filing or can't be read, so the auditor has to rename or remove it. Any other hidden entry is skipped, even a filing with a mistake in it.
 - **How large can a filing be?** The spec sets no limit, but a stray file that's larger than memory would end the audit without being named. Today a filing or a table of bands over 64 MiB is refused.
 
 ## Rules that must always hold
@@ -19,7 +20,7 @@
 6. The register, the rejections and the tally appear together or not at all, and never replace anyone's files.
 
 ## Other rules
-- Every entry in the folder is a filing, whatever its extension, unless its name begins with a dot. A subfolder, a pipe or a link that leads out of the folder is a bad filing.
+- Every entry in the folder that isn't hidden is a filing, whatever its extension. A subfolder, a pipe or a link that leads out of the folder is a bad filing.
 - A filing needs all seven fields. Any others, such as the licensee's name, are ignored.
 - A channel is a whole number from 0 up. A radius or a distance may be 0, and a coordinate may be negative.
 - Any real date is accepted, even one outside the quarter or in the future.

@@ -29,10 +29,10 @@ pub fn audit_folder(folder: Path, bands: Bands) -> List<Decision> {
     }
   }
 
-  names = io.list_names(folder).filter(name => not name.starts_with("."))
+  entries = io.list_names(folder)
   with Admissions = mailbox.new() {
     (problems, index) = admissions.with_owner(bands, () => {
-      cores.map(shuffled(names), name => audit_filing(folder, name, bands))
+      cores.map(shuffled(entries), name => audit_entry(folder, name, bands))
     })
 
     bad_filings = problems.filter_map(problem => problem)
@@ -41,6 +41,7 @@ pub fn audit_folder(folder: Path, bands: Bands) -> List<Decision> {
     }
 
     decisions = index.decisions()
+    names = entries.filter(name => not name.starts_with("."))
     if not decides_each_once(decisions, names) { panic("a filing was lost or decided twice") }
     decisions
   }
@@ -74,12 +75,20 @@ fn shuffled(take names: List<Text>) -> List<Text> {
 }
 
 // Returns a problem and doesn't fail with it, so that the other workers go on to find the rest.
-fn audit_filing(folder: Path, name: Str, bands: Bands) -> BadFiling? {
+fn audit_entry(folder: Path, name: Str, bands: Bands) -> BadFiling? {
+  is_hidden = name.starts_with(".")
   filing = read_filing(folder, name, bands) catch e {
     return match e {
+      // Other programs leave hidden files, and an editor's lock is a link that leads nowhere.
+      Invalid(_) | io.Error { reason: :missing, .. } if is_hidden => none
       Invalid(invalid) => BadFiling { name, reason: invalid.reason }
       io.Error(failure) => BadFiling { name, reason: "{failure.reason}" }
     }
+  }
+
+  // It may be a real filing, or a copy that would beat its original, so the auditor has to say.
+  if is_hidden {
+    return BadFiling { name, reason: "is a filing, but its name begins with a dot" }
   }
 
   // The answer is only provisional, so the decisions are taken from the final index.

@@ -97,7 +97,18 @@ test "whatever a filing is called, it's decided or the audit fails and names it"
   expect decisions == admit_one_by_one(filings)
 }
 
-test "every bad filing is reported, and hidden files are skipped" {
+test "a hidden file that can't be read might be a filing, so it isn't skipped" {
+  save_filings([filing_at(".private", 0, day: 1)])
+  Fs.denied = ["in/.private"]
+  _ = audit() catch BadFilings(bad) {
+    expect bad.all == [BadFiling { name: ".private", reason: "access is denied" }]
+    return
+  }
+
+  panic("the audit should have failed")
+}
+
+test "every bad filing is reported, and hidden files that aren't filings are skipped" {
   save_filings([filing_at("good", 0, day: 1), filing_at("private", 0, day: 1)])
   io.save("in/.DS_Store", "")
   io.save("in/empty", "\{}")

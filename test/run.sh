@@ -69,6 +69,17 @@ cp in/a.json ties/é.json
 expect_exit 0 "$PROGRAM" ties --bands bands.csv --out tied
 expect_text tied/rejections.csv 'é.json,North'
 
+# What other programs leave in the folder is skipped.
+cp -R in cluttered
+mkdir cluttered/.git
+printf '\000\005\026\007' > cluttered/._a.json
+ln -s auditor@desk.1234 'cluttered/.#a.json'
+mkfifo cluttered/.pipe
+truncate -s 1T cluttered/.backup.img
+expect_exit 0 "$PROGRAM" cluttered --bands bands.csv --out tidy
+cmp reports/register.csv tidy/register.csv
+rm -r cluttered
+
 # A stray file that's larger than memory is named like any other bad one. It takes no disk space.
 mkdir stray
 cp in/a.json stray
