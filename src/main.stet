@@ -139,9 +139,16 @@ fn save_reports(out: Path, decisions: [Decision]) {
   claim never uses file_trees.TreeWriter.add_file except [add_report]
 
   // The save is never allowed to take over a folder, even an empty one, or to skip the sync.
-  claim before file_trees.save_tree_with(_, allowed, _) {
-    not allowed.replace_target and not allowed.allow_empty_target and allowed.durable
+  claim before file_trees.save_tree_with(target, allowed, _) {
+    target == out
+      and not allowed.replace_target
+      and not allowed.allow_empty_target
+      and allowed.durable
   }
+
+  // Nothing is removed to make room for it, or to tidy up after it.
+  claim never uses files except [file_trees.save_tree_with, file_trees.TreeWriter.add_file]
+  claim if succeeds { file_trees.save_tree_with returned _ }
 
   options = system.TreeOptions { max_total_bytes: Size.largest(), mode: 0o666 }
   file_trees.save_tree_with(out, options, (edit tree) => {
@@ -154,6 +161,9 @@ fn save_reports(out: Path, decisions: [Decision]) {
 }
 
 fn add_report(edit tree: file_trees.TreeWriter, name: Str, text: Str) {
+  claim before file_trees.TreeWriter.add_file(name: added) { added == name }
+  claim if succeeds { file_trees.TreeWriter.add_file returned _ }
+
   tree.add_file(name, add => add(text))
 }
 
