@@ -76,6 +76,14 @@ fn shuffled(take names: List<Text>) -> List<Text> {
 
 // Returns a problem and doesn't fail with it, so that the other workers go on to find the rest.
 fn audit_entry(folder: Path, name: Str, bands: Bands) -> BadFiling? {
+  // What's submitted is this entry's filing, just as it was parsed.
+  claim before admissions.submit(sent) { sent.name == name and formats.parse_filing returned sent }
+
+  // An entry that holds a filing is submitted or reported, whatever its name.
+  claim if succeeds and result is none {
+    formats.parse_filing never returned _ or admissions.submit returned _
+  }
+
   is_hidden = name.starts_with(".")
   filing = read_filing(folder, name, bands) catch e {
     return match e {
