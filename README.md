@@ -30,7 +30,7 @@ On four cores, 20,000 filings over 60 channels take under a second. The time gro
 The proofs about decisions start from the filings that reach the index and the table of bands as it was read. They end at the text that's handed over to be saved or printed, and they rely on the claims of Stet's libraries. They don't say that an audit succeeds.
 
 Reading (src/main.stet and src/audit.stet):
-- No file is read without a limit of 64 MiB.
+- No file is read without a limit on its size. That the limit is 64 MiB is only tested.
 - A worker submits only the filing that it parsed, unchanged. If an entry parses as a filing, the worker submits it or reports it as bad, whatever its name.
 
 The decisions that are saved (src/rules.stet and src/guarantees.stet):
