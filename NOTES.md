@@ -1,36 +1,38 @@
 # Notes
 
 ## Open questions about the spec
-- **Who wins when two clashing filings have the same date?** The spec doesn't say, and the register mustn't depend on the workers. Today the file name that sorts first, byte by byte, wins. So whoever names the files decides a tie.
-- **Is channel 21 in one band the same as channel 21 in another?** Today it isn't: channels are numbered within a band, since the spec gives a pair only one band's distance.
-- **What are the coordination distances?** The spec gives none, so the auditor supplies them in a table.
-- **Where does a filing's region come from?** The spec asks for a tally by region, but doesn't list one among a filing's fields. Today each filing states it.
-- **What becomes of a filing that can't be read?** It can't be admitted, a rejection has to name a holding, and leaving it out could give its channel to a later filing. So today the audit lists every such file and writes nothing.
-- **Do earlier quarters' holdings count?** Today the index starts empty. To have them count, put their filings in the folder too.
-- **Does a rejection name one holding or all of them?** Today it names every earlier admitted holding that it clashes with, which meets either reading. But the report can then grow with the square of a channel's filings (README.md has figures). Naming only the earliest would prevent that.
-- **Should a filing's date be checked?** Today any real date is accepted, even one outside the quarter or in the future. So a filing that's backdated, or has 2017 for 2027, wins its clashes. The alternative is to give the audit the quarter, and refuse other dates.
-- **Is there a fixed list of regions?** Today regions are compared as they're spelled. So `north`, or `North` with an invisible character, gets its own row in the tally, and control characters reach the reports. A list would refuse those.
-- **Will the reports be opened in Excel?** Today they're plain UTF-8 with no byte-order mark, which suits other programs. Excel would garble `Môn`, and show a filing named `007` as 7.
-- **Does a file whose name begins with a dot count?** It may be a filing, or another program's copy of one. Today the audit refuses it as a bad filing if it holds a good filing or can't be read, so the auditor has to rename or remove it. Any other hidden entry is skipped, even a filing with a mistake in it.
-- **How large can a filing be?** The spec sets no limit, but a stray file that's larger than memory would end the audit without being named. Today a filing or a table of bands over 64 MiB is refused.
+- **What becomes of a register that was edited by hand, or saved by a spreadsheet?** The ticket wants every cell carried over exactly. So today a cell that would come out differently is refused: a number such as `007`, `+7` or `7.0`, or a `'` that looks like a guard but guards nothing, as in `'007`. The one exception is a formula that has lost its `'`, which gets it back, since no cell of a report may run.
+- **What happens once the register outgrows 64 MiB,** at about a million holdings? Today it's still written, since no holding may be dropped, but the next audit refuses it.
 
 ## Rules that must always hold
 1. Two areas count as far enough apart exactly when the squared distance between their sites exceeds the square of the two radii plus the coordination distance.
-2. No two admitted holdings on one channel are too close, at any moment of an audit.
-3. The register is what admitting the filings one by one in date order would give, whatever order the workers finish in.
+2. No two holdings on one channel, standing or newly admitted, are too close, at any moment of an audit.
+3. The new register is what admitting the filings one by one in date order, on top of the standing holdings, would give, whatever order the workers finish in.
 4. Every filing appears exactly once, either admitted or rejected.
-5. Every rejection names a holding that is still admitted, was filed before it, and clashes with it.
+5. Every rejection names a holding, and names only holdings in the new register that clash with it, and that are standing or were filed before it.
 6. The register, the rejections and the tally appear together or not at all, and never replace anyone's files.
+7. Every standing holding that isn't surrendered is in the new register exactly once, unchanged, whatever is filed.
+8. Auditing successive quarters, with one table and no surrenders, ends in the same register as one audit of all their filings.
 
 ## Other rules
+- If two clashing filings have the same date, the file name that sorts first, byte by byte, wins.
+- Channels are numbered within a band, so channel 21 in one band never clashes with channel 21 in another.
+- A filing or a table of bands over 64 MiB is refused.
+- An entry whose name begins with a dot is a bad filing if it can't be read, or if it holds a filing that's well formed and names a band in the table, whatever its date. Any other hidden entry is skipped, even a filing with a mistake in it.
 - Every entry in the folder that isn't hidden is a filing, whatever its extension. A subfolder, a pipe or a link that leads out of the folder is a bad filing.
 - A filing needs all seven fields. Any others, such as the licensee's name, are ignored.
 - A channel is a whole number from 0 up. A radius or a distance may be 0, and a coordinate may be negative.
-- Bands are compared as they're spelled. A blank band or region, a region with a space at either end, and one with half of a surrogate pair, such as `\ud800`, are refused.
+- Bands and regions are compared as they're spelled, and there's no list of regions. A blank band or region, a region with a space at either end, and one with half of a surrogate pair, such as `\ud800`, are refused.
 - Two files with the same contents are two filings, so one of them at most is admitted.
 - An empty folder gives three reports with only their headers.
 - `--out` can't be inside the folder of filings, and the folder above it has to exist.
 - An audit that's killed as it saves leaves a folder named `.partial-tree-of-NAME` beside `--out`. The next audit with the same `--out` removes it.
+- The reports are UTF-8 with no byte-order mark.
 - In the reports, a `'` is put before any text that a spreadsheet would run as a formula.
 - If a file's name isn't UTF-8, the reports show a private-use character for each bad byte. Ties still go by the name's own bytes.
 - Rejections don't change the exit code, and nor does failing to print the counts, which is reported on standard error.
+- Every count is printed in plain digits, including that of the bad filings.
+- `--quarter` needs a capital Q. Without it any date is accepted, and with it a standing holding may still have any date.
+- A register's row can't have a name that no filing could: one that begins with a dot, or has a slash or a NUL. A surrendered holding's row has to be well formed too.
+- Only the first fault in a register or a list of surrenders is reported. Blank lines in them are skipped, and every other row needs as many cells as the header.
+- A name is only taken while it's in the register that's given. So a rejected filing's name can be used again in the next audit, and a surrendered holding's in the audit after the one that it left in.
