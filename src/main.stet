@@ -116,7 +116,7 @@ fn decide(filings: Path, bands: Bands) -> List<Decision> {
       Log.line(complaint("{json.quote(filing.name)}: {filing.reason}"))
     }
 
-    count = bad.all.size.with_noun("filing", "filings")
+    count = reports.count_of_filings(bad.all.size)
     fail Failure { exit: :bad_filings, message: "{count} can't be used, so nothing was written" }
   }
 }

@@ -73,11 +73,15 @@ pub fn summary(decisions: [Decision]) -> Text {
   claim result.ends_with(
     ": {admitted_in(decisions).size} admitted, {rejected_in(decisions).size} rejected"
   )
-  claim result.starts_with(decimal_with_commas(decisions.size) + " filing")
+  claim result.starts_with("{decisions.size} filing")
 
   counts = tallies.count(decisions)
-  total = counts.filings.with_noun("filing", "filings")
-  "{total}: {counts.admitted} admitted, {counts.rejected} rejected"
+  "{count_of_filings(counts.filings)}: {counts.admitted} admitted, {counts.rejected} rejected"
+}
+
+// `with_noun` would put commas in the number.
+pub fn count_of_filings(count: Size) -> Text {
+  if count == 1 { "1 filing" } else { "{count} filings" }
 }
 
 const tally_columns: List<Text> = ["region", "filings", "admitted", "rejected"]

@@ -63,3 +63,8 @@ test "the summary counts the admitted and the rejected" {
     decided("c", "North", ["a"]),
   ]) == "3 filings: 1 admitted, 2 rejected"
 }
+
+test "counts are printed in plain digits" {
+  decisions = List.filled(1_000, decided("a", "North"))
+  expect summary(decisions) == "1000 filings: 1000 admitted, 0 rejected"
+}

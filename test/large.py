@@ -92,7 +92,7 @@ def check(folder, filings):
             json.dump(form, file)
     expected = plain_audit(filings)
     admitted, rejected = len(expected["register"]), len(expected["rejections"])
-    summary = f"{len(filings):,} filings: {admitted} admitted, {rejected} rejected\n"
+    summary = f"{len(filings)} filings: {admitted} admitted, {rejected} rejected\n"
 
     for cores, settings in [("one", {"STET_CORES": "1"}), ("all", {})]:
         out = f"{folder}-{cores}"

@@ -105,6 +105,12 @@ expect_exit 1 "$PROGRAM" stray --bands bands.csv --out fourth
 expect_text err '"a.json": is larger than 64 MiB'
 rm -r stray
 
+# The count of bad filings is in plain digits too.
+mkdir blank
+(cd blank && seq 1000 | xargs touch)
+expect_exit 1 "$PROGRAM" blank --bands bands.csv --out fourth
+expect_text err ": 1000 filings can't be used"
+
 # None of these may hang the audit, or be passed over.
 mkfifo in/pipe
 ln -s nowhere in/dangling
