@@ -7,6 +7,7 @@ import ./admissions { Admissions }
 import ./contest { Decision }
 import ./filings { Bands, Filing }
 import ./formats { Invalid }
+import ./quarters { Quarter, is_in_quarter }
 import ./rules { has_distinct_names, is_right }
 
 pub data BadFiling { name: Text, reason: Text }
@@ -15,7 +16,7 @@ pub data BadFiling { name: Text, reason: Text }
 pub data BadFilings { all: List<BadFiling> }
 
 // Returns a decision for each filing in `folder`, in order of precedence.
-pub fn audit_folder(folder: Path, bands: Bands) -> List<Decision> {
+pub fn audit_folder(folder: Path, bands: Bands, quarter: Quarter?) -> List<Decision> {
   claim if succeeds { is_right(result, bands) and has_distinct_names(result) }
 
   // Each entry in the folder is decided once, unless it's hidden, and nothing else is.
@@ -32,7 +33,7 @@ pub fn audit_folder(folder: Path, bands: Bands) -> List<Decision> {
   entries = io.list_names(folder)
   with Admissions = mailbox.new() {
     (problems, index) = admissions.with_owner(bands, () => {
-      cores.map(shuffled(entries), name => audit_entry(folder, name, bands))
+      cores.map(shuffled(entries), name => audit_entry(folder, name, bands, quarter))
     })
 
     bad_filings = problems.filter_map(problem => problem)
@@ -75,9 +76,14 @@ fn shuffled(take names: List<Text>) -> List<Text> {
 }
 
 // Returns a problem and doesn't fail with it, so that the other workers go on to find the rest.
-fn audit_entry(folder: Path, name: Str, bands: Bands) -> BadFiling? {
+fn audit_entry(folder: Path, name: Str, bands: Bands, quarter: Quarter?) -> BadFiling? {
   // What's submitted is this entry's filing, just as it was parsed.
   claim before admissions.submit(sent) { sent.name == name and formats.parse_filing returned sent }
+
+  // A filing from outside the quarter never gets to win a clash.
+  claim before admissions.submit(sent) {
+    if quarter is some(audited) { is_in_quarter(sent.filed, audited) }
+  }
 
   // An entry that holds a filing is submitted or reported, whatever its name.
   claim if succeeds and result is none {
@@ -97,6 +103,10 @@ fn audit_entry(folder: Path, name: Str, bands: Bands) -> BadFiling? {
   // It may be a real filing, or a copy that would beat its original, so the auditor has to say.
   if is_hidden {
     return BadFiling { name, reason: "is a filing, but its name begins with a dot" }
+  }
+
+  if quarter is some(audited) and not audited.has(filing.filed) {
+    return BadFiling { name, reason: "is dated {filing.filed}, which is outside {audited}" }
   }
 
   // The answer is only provisional, so the decisions are taken from the final index.

@@ -9,7 +9,7 @@ fn save_filings(filings: [Filing]) {
   for filing in filings { io.save("in/{filing.name}", form_of(filing)) }
 }
 
-fn audit() -> List<Decision> { audit_folder("in", formats.parse_bands(band_table)) }
+fn audit() -> List<Decision> { audit_folder("in", formats.parse_bands(band_table), none) }
 
 test "a folder's audit is what date order would give" (drafts: List<Draft>) {
   filings = filings_from(drafts)

@@ -1,4 +1,4 @@
-// filing-audit FILINGS --bands FILE --out FOLDER
+// filing-audit FILINGS --bands FILE --out FOLDER [--quarter YYYY-QN]
 import cli
 import file_trees
 import io
@@ -8,6 +8,7 @@ import ./audit { BadFilings }
 import ./contest { Decision }
 import ./filings { Bands }
 import ./formats { Invalid }
+import ./quarters { Quarter }
 import ./reports
 import ./rules { has_distinct_names, is_right }
 
@@ -16,10 +17,14 @@ data Options {
   filings: cli.File,  // the folder of filings, one JSON file each
   bands: cli.File,    // a CSV file with the columns band and coordination_distance
   out: cli.File,      // a new folder for the reports
+  quarter: Quarter?,  // refuse filings that are dated outside this quarter, such as 2026-Q4
 }
 
 Options is cli.Cli {
-  filings as "FILINGS", bands as "--bands FILE", out as "--out FOLDER"
+  filings as "FILINGS",
+  bands as "--bands FILE",
+  out as "--out FOLDER",
+  quarter as "--quarter YYYY-QN"
 }
 
 table Exit     | code: u8 {
@@ -78,7 +83,7 @@ fn run(options: Options) {
 
   (filings, out) = (options.filings.path(), options.out.path())
   check_destination(out, filings)
-  decisions = decide(filings, read_bands(options.bands.path()))
+  decisions = decide(filings, read_bands(options.bands.path()), options.quarter)
   save_reports(out, decisions)
 
   // A retry would only be refused, since --out now exists, so this isn't a failure.
@@ -109,8 +114,8 @@ fn read_bands(path: Path) -> Bands {
   }
 }
 
-fn decide(filings: Path, bands: Bands) -> List<Decision> {
-  audit.audit_folder(filings, bands) catch e {
+fn decide(filings: Path, bands: Bands, quarter: Quarter?) -> List<Decision> {
+  audit.audit_folder(filings, bands, quarter) catch e {
     BadFilings(bad) = e else fail Failure { exit: :cannot_audit, message: "{e}" }
     for filing in bad.all {
       Log.line(complaint("{json.quote(filing.name)}: {filing.reason}"))

@@ -65,6 +65,29 @@ test "a filing with a hidden name doesn't lose its channel unnoticed" with scena
   })
 }
 
+test "with --quarter, a filing that's dated outside it is bad" with scenarios {
+  with_tool(() => {
+    write_file("in/d.json", form_of(filing_at("d", 0, day: 1)).replace("2027", "2017"))
+    write_file("in/e.json", form_of(filing_at("e", 0, day: 1)).replace("-01-", "-04-"))
+    expect run_command("{command} --quarter 2027-Q1") == refusal(1, [
+      `"d.json": is dated 2017-01-01, which is outside 2027-Q1`,
+      `"e.json": is dated 2027-04-01, which is outside 2027-Q1`,
+      "2 filings can't be used, so nothing was written",
+    ])
+    expect read_file("out/register.csv") is none
+    expect run_command(command) == CommandResult { stdout: "5 filings: 2 admitted, 3 rejected\n" }
+  })
+}
+
+test "--quarter has to name a quarter" with scenarios {
+  with_tool(() => {
+    refused = run_command("{command} --quarter 2027-Q5")
+    expect refused.exit_code == 2 and refused.stderr.contains("must be a quarter, such as 2026-Q4")
+    expect run_command("{command} --quarter 2027-Q1")
+      == CommandResult { stdout: "3 filings: 2 admitted, 1 rejected\n" }
+  })
+}
+
 test "an audit doesn't start without its inputs" with scenarios {
   with_tool(() => {
     expect run_command("gone --bands bands.csv --out out")
