@@ -14,10 +14,13 @@ pub fn submit(take filing: Filing) -> Bool { mailbox.call(Admissions, filing) }
 // the index to `watch` after each call, so that tests can see it partway.
 pub fn with_owner<R: Owned, E>(
   bands: Bands,
+  standing: [Filing],
   workers: fn() -> R fails E,
   watch: concurrent fn(Index) = watch_nothing,
 ) -> (R, Index) {
-  claim if succeeds { identical(result.1.bands, bands) }
+  claim if succeeds {
+    identical(result.1.bands, bands) and result.1.standing == standing
+  }
 
   tasks.all(
     () => {
@@ -25,16 +28,16 @@ pub fn with_owner<R: Owned, E>(
       Admissions.close()
       result
     },
-    () => own_index(bands, watch),
+    () => own_index(bands, standing, watch),
   )
 }
 
 pub fn watch_nothing(_index: Index) {}
 
-fn own_index(bands: Bands, watch: concurrent fn(Index)) -> Index {
-  claim identical(result.bands, bands)
+fn own_index(bands: Bands, standing: [Filing], watch: concurrent fn(Index)) -> Index {
+  claim identical(result.bands, bands) and result.standing == standing
 
-  var index = Index.new(bands)
+  var index = Index.new(bands, standing)
   mailbox.serve(Admissions, filing => {
     is_admitted = index.submit(filing)
     watch(index)

@@ -28,6 +28,7 @@ with Admissions = mailbox.new(), Latest = Snapshot {}
 fn record_holdings(index: Index) {
   var holdings = List<Filing>()
   for _, contest in index.contests {
+    holdings.extend(contest.standing)
     for place, filing in contest.filings {
       if contest.is_admitted[place] { holdings.push(filing) }
     }
@@ -44,13 +45,17 @@ fn crowded_filings(seed: Int) -> List<Filing> {
   filings
 }
 
+// The holding is in the middle of the crowd, and is dated after all of it.
+fn each_standing() -> List<Filing> { each([], [filing_at("granted", 105, day: 31)]) }
+
 test "no holdings clash at any step, and the audit ends as date order would" {
-  filings = crowded_filings(each(0..4))
+  (filings, standing) = (crowded_filings(each(0..4)), each_standing())
   (_, index) = always(
     () => Latest.has_no_clash(),
     () => simulate(() => {
       with_owner(
         sample_bands,
+        standing,
         () => cores.map(filings, filing => submit(filing)),
         watch: record_holdings,
       )
@@ -58,13 +63,13 @@ test "no holdings clash at any step, and the audit ends as date order would" {
   )
 
   expect Latest.call_count() == filings.size
-  expect index.decisions() == admit_one_by_one(filings)
+  expect index.decisions() == admit_one_by_one(filings, standing)
 }
 
 test "concurrent calls get the answers of some sequential order" {
-  filings = crowded_filings(each(0..4))
+  (filings, standing) = (crowded_filings(each(0..4)), each_standing())
   pace = Timing { gaps: [0s, 0s, 1ms, 5ms] }
-  (calls, _) = simulate(() => with_owner(sample_bands, () => {
+  (calls, _) = simulate(() => with_owner(sample_bands, standing, () => {
     tasks.map_index(3, worker => filings[3 * worker..3 * worker + 3].map(filing => {
       concurrency_check.call(filing, pace, sent => submit(sent) catch e { panic("{e}") })
     }))
@@ -75,7 +80,8 @@ test "concurrent calls get the answers of some sequential order" {
     concurrency_check.merge(calls),
     (edit arrived, call) => {
       arrived.push(call.request)
-      call.result == admit_one_by_one(arrived).has(Decision { filing: call.request, clashes: [] })
+      call.result
+        == admit_one_by_one(arrived, standing).has(Decision { filing: call.request, clashes: [] })
     },
   )
   expect violation is none
@@ -84,7 +90,7 @@ test "concurrent calls get the answers of some sequential order" {
 type GaveUp {}
 
 test "the owner stops when the workers fail" {
-  expect with_owner(sample_bands, () => {
+  expect with_owner(sample_bands, [], () => {
     if submit(filing_at("a", 0, day: 1)) { fail GaveUp {} }
   }) fails GaveUp {}
 }

@@ -17,7 +17,7 @@ pub data BadFilings { all: List<BadFiling> }
 
 // Returns a decision for each filing in `folder`, in order of precedence.
 pub fn audit_folder(folder: Path, bands: Bands, quarter: Quarter?) -> List<Decision> {
-  claim if succeeds { is_right(result, bands) and has_distinct_names(result) }
+  claim if succeeds { is_right(result, [], bands) and has_distinct_names(result) }
 
   // Each entry in the folder is decided once, unless it's hidden, and nothing else is.
   claim if succeeds {
@@ -32,7 +32,7 @@ pub fn audit_folder(folder: Path, bands: Bands, quarter: Quarter?) -> List<Decis
 
   entries = io.list_names(folder)
   with Admissions = mailbox.new() {
-    (problems, index) = admissions.with_owner(bands, () => {
+    (problems, index) = admissions.with_owner(bands, [], () => {
       cores.map(shuffled(entries), name => audit_entry(folder, name, bands, quarter))
     })
 

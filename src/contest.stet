@@ -1,7 +1,7 @@
 // The filings for one channel, and which of them hold it. Filings may arrive in any order, and
-// after each one the holdings are those that date order would give.
+// after each one the holdings are those that date order would give, on top of the standing ones.
 import ./filings { Filing, comes_first, too_close }
-import ./rules { is_right_for_channel, names_in_the_way }
+import ./rules { is_right_for_channel, names_in_the_way, names_too_close }
 import ./separation { Metres }
 
 part proofs/contest
@@ -9,13 +9,16 @@ part proofs/contest
 // Rejected filings are kept, since one gets the channel after all if the holding in its way is
 // evicted.
 pub type Contest {
-  pub readonly distance: Metres,  // the band's coordination distance
+  pub readonly distance: Metres,        // the band's coordination distance
+  pub readonly standing: List<Filing>,  // holdings from earlier audits, which beat every filing
   pub readonly filings: List<Filing>,
   pub readonly is_admitted: List<Bool>,
 }
   claim @is_admitted.size == @filings.size
   claim in_date_order(@filings)
-  claim every place in 0..@filings.size { is_settled(@filings, @is_admitted, @distance, place) }
+  claim every place in 0..@filings.size {
+    is_settled(@standing, @filings, @is_admitted, @distance, place)
+  }
 
 pub spec fn in_date_order(filings: [Filing]) -> Bool {
   every later in 0..filings.size {
@@ -23,12 +26,23 @@ pub spec fn in_date_order(filings: [Filing]) -> Bool {
   }
 }
 
-// A filing is admitted exactly if no earlier holding is too close to it.
-pub spec fn is_settled(filings: [Filing], is_admitted: [Bool], distance: Int, place: Int) -> Bool {
+// A filing is admitted exactly if no standing or earlier holding is too close to it.
+pub spec fn is_settled(
+  standing: [Filing],
+  filings: [Filing],
+  is_admitted: [Bool],
+  distance: Int,
+  place: Int,
+) -> Bool {
   0 <= place < filings.size == is_admitted.size
-    and is_admitted[place] == every earlier in 0..place {
-      not (is_admitted[earlier] and too_close(filings[earlier], filings[place], distance))
-    }
+    and is_admitted[place]
+      == (is_clear_of(standing, filings[place], distance) and every earlier in 0..place {
+        not (is_admitted[earlier] and too_close(filings[earlier], filings[place], distance))
+      })
+}
+
+pub spec fn is_clear_of(holdings: [Filing], filing: Filing, distance: Int) -> Bool {
+  every holding in holdings { not too_close(holding, filing, distance) }
 }
 
 pub spec fn is_held_by(contest: Contest, filing: Filing) -> Bool {
@@ -37,45 +51,54 @@ pub spec fn is_held_by(contest: Contest, filing: Filing) -> Bool {
   }
 }
 
-// No holding that was filed before `filing` is too close to it.
+// No holding that's standing, or was filed before `filing`, is too close to it.
 pub spec fn has_room_for(contest: Contest, filing: Filing) -> Bool {
-  every place, other in contest.filings {
-    if contest.is_admitted[place] and comes_first(other, filing) {
-      not too_close(other, filing, contest.distance)
+  is_clear_of(contest.standing, filing, contest.distance)
+    and every place, other in contest.filings {
+      if contest.is_admitted[place] and comes_first(other, filing) {
+        not too_close(other, filing, contest.distance)
+      }
     }
-  }
 }
 
-pub fn Contest.new(distance: Metres) -> Contest {
-  Contest { distance, filings: [], is_admitted: [] }
+pub fn Contest.new(distance: Metres, take standing: List<Filing>) -> Contest {
+  Contest { distance, standing, filings: [], is_admitted: [] }
 }
 
 // Returns true if `filing` is admitted for now. An earlier one that arrives later may evict it.
 pub fn Contest.enter(edit self, take filing: Filing) -> Bool {
   // No filing is lost or repeated.
   claim is_permutation(@filings, old @filings + [old filing])
-  claim @distance == old @distance
+  claim @distance == old @distance and @standing == old @standing
 
-  // Only an earlier holding can keep a filing out, and the answer is the filing's new standing.
+  // Only a standing or earlier holding can keep a filing out, and the answer says if it got in.
   claim result == has_room_for(old self, old filing)
   claim result == is_held_by(self, old filing)
 
   place = @filings.partition_point(other => other.precedes(filing))
   @filings.insert(place, filing)
   @is_admitted.insert(place, false)
-  if is_blocked(@filings, @is_admitted, @distance, place) { return false }
+  if is_blocked(@standing, @filings, @is_admitted, @distance, place) { return false }
 
-  admit(@filings, edit @is_admitted, @distance, place)
+  admit(@standing, @filings, edit @is_admitted, @distance, place)
   true
 }
 
-// Returns true if an earlier holding is too close to the filing at `place`.
-fn is_blocked(filings: [Filing], is_admitted: [Bool], distance: Metres, place: Size) -> Bool {
+// Returns true if a standing or earlier holding is too close to the filing at `place`.
+fn is_blocked(
+  standing: [Filing],
+  filings: [Filing],
+  is_admitted: [Bool],
+  distance: Metres,
+  place: Size,
+) -> Bool {
   require place < filings.size == is_admitted.size
-  claim result == any earlier in 0..place {
-    is_admitted[earlier] and too_close(filings[earlier], filings[place], distance)
-  }
+  claim result
+    == (not is_clear_of(standing, filings[place], distance) or any earlier in 0..place {
+      is_admitted[earlier] and too_close(filings[earlier], filings[place], distance)
+    })
 
+  if standing.any(holding => holding.is_too_close_to(filings[place], distance)) { return true }
   for earlier in 0..place {
     if is_admitted[earlier] and filings[earlier].is_too_close_to(filings[place], distance) {
       return true
@@ -88,26 +111,34 @@ fn is_blocked(filings: [Filing], is_admitted: [Bool], distance: Metres, place: S
 // Admits `newcomer`, and passes on the effects. It evicts later holdings, which frees filings that
 // they had blocked, which may evict others in turn. A filing only affects those after it, so one
 // pass settles them all.
-fn admit(filings: [Filing], edit is_admitted: [Bool], distance: Metres, newcomer: Size) {
+fn admit(
+  standing: [Filing],
+  filings: [Filing],
+  edit is_admitted: [Bool],
+  distance: Metres,
+  newcomer: Size,
+) {
   require newcomer < filings.size == is_admitted.size
-  proved require not is_admitted[newcomer]
+  proved require not is_admitted[newcomer] and is_clear_of(standing, filings[newcomer], distance)
   proved require every earlier in 0..newcomer {
     not (is_admitted[earlier] and too_close(filings[earlier], filings[newcomer], distance))
   }
 
   proved require every place in 0..filings.size {
-    place == newcomer or is_settled(filings, is_admitted, distance, place)
+    place == newcomer or is_settled(standing, filings, is_admitted, distance, place)
   }
 
   claim is_admitted[newcomer]
-  claim every place in 0..filings.size { is_settled(filings, is_admitted, distance, place) }
+  claim every place in 0..filings.size {
+    is_settled(standing, filings, is_admitted, distance, place)
+  }
 
   spec before = is_admitted
   is_admitted[newcomer] = true
   var admitted: List<Size> = [newcomer], evicted = List<Size>()
   for place in newcomer + 1..filings.size {
     // Everything before `place` is settled, and each change to it is in one of the two lists.
-    invariant every done in 0..place { is_settled(filings, is_admitted, distance, done) }
+    invariant every done in 0..place { is_settled(standing, filings, is_admitted, distance, done) }
     invariant every done in admitted { done < place and is_admitted[done] }
     invariant every done in 0..place {
       if is_admitted[done] and not before[done] { admitted.has(done) }
@@ -123,7 +154,7 @@ fn admit(filings: [Filing], edit is_admitted: [Bool], distance: Metres, newcomer
         evicted.push(place)
       }
     } else if is_near_any(filings, evicted, distance, place)
-        and not is_blocked(filings, is_admitted, distance, place) {
+        and not is_blocked(standing, filings, is_admitted, distance, place) {
       is_admitted[place] = true
       admitted.push(place)
     }
@@ -137,8 +168,8 @@ fn is_near_any(filings: [Filing], others: [Size], distance: Metres, place: Size)
   others.any(other => filings[other].is_too_close_to(filings[place], distance))
 }
 
-// A filing is admitted if it has no `clashes`. Those are the names of the earlier holdings that
-// are too close to it, earliest first.
+// A filing is admitted if it has no `clashes`. Those are the names of the standing and earlier
+// holdings that are too close to it, in the register's order.
 pub data Decision { filing: Filing, clashes: List<Text> }
 
 pub fn Decision.is_admitted(self) -> Bool { @clashes.is_empty() }
@@ -150,9 +181,9 @@ pub fn Contest.decisions(self) -> List<Decision> {
     result[place].filing == @filings[place] and result[place].is_admitted() == @is_admitted[place]
   }
 
-  // A rejection names only earlier holdings that are too close, and it names them all.
+  // A rejection names only standing or earlier holdings that are too close, and it names them all.
   claim every place in 0..@filings.size { names_its_clashes(self, place, result[place].clashes) }
-  claim is_right_for_channel(result, @distance)
+  claim is_right_for_channel(result, @standing, @distance)
 
   var decisions = List<Decision>()
   for place, filing in @filings {
@@ -164,11 +195,14 @@ pub fn Contest.decisions(self) -> List<Decision> {
 }
 
 pub spec fn names_its_clashes(contest: Contest, place: Int, names: [Text]) -> Bool {
+  if not 0 <= place < contest.filings.size { return false }
+  standing = names_too_close(contest.standing, contest.filings[place], contest.distance)
   (every name in names {
-    any earlier in 0..place {
+    standing.has(name) or any earlier in 0..place {
       blocks(contest, earlier, place) and contest.filings[earlier].name == name
     }
   })
+    and (every name in standing { names.has(name) })
     and every earlier in 0..place {
       if blocks(contest, earlier, place) { names.has(contest.filings[earlier].name) }
     }
@@ -186,10 +220,14 @@ fn Contest.clashes_of(self, place: Size) -> List<Text> {
   claim names_its_clashes(self, place, result)
   claim result == blocking_names(self, place, place)
 
-  var names = List<Text>()
-  if @is_admitted[place] { return names }
+  if @is_admitted[place] { return [] }
+  var names = @standing
+    .filter(holding => holding.is_too_close_to(@filings[place], @distance))
+    .map(holding => copy holding.name)
   for earlier in 0..place {
-    invariant names.is_empty() == every done in 0..earlier { not blocks(self, done, place) }
+    invariant names.is_empty()
+      == (is_clear_of(@standing, @filings[place], @distance)
+        and every done in 0..earlier { not blocks(self, done, place) })
     invariant names == blocking_names(self, place, earlier)
 
     if @is_admitted[earlier] and @filings[earlier].is_too_close_to(@filings[place], @distance) {

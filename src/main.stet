@@ -42,7 +42,7 @@ claim never uses files except [files.read, save_reports]
 // What's saved is right for the auditor's own table of bands.
 claim before save_reports(_, decisions) {
   has_distinct_names(decisions)
-    and any formats.parse_bands(_) returned bands { is_right(decisions, bands) }
+    and any formats.parse_bands(_) returned bands { is_right(decisions, [], bands) }
 }
 
 // No file can use up memory by its size alone. These are the only ways that one is read.

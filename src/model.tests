@@ -14,8 +14,8 @@ pub fn clash(a: Filing, b: Filing) -> Bool {
   east * east + north * north <= reach * reach
 }
 
-pub fn admit_one_by_one(filings: [Filing]) -> List<Decision> {
-  var register = List<Filing>(), decisions = List<Decision>()
+pub fn admit_one_by_one(filings: [Filing], standing: [Filing] = []) -> List<Decision> {
+  var register = copy standing, decisions = List<Decision>()
   for filing in filings.sorted_by(each_filing => "{each_filing.filed} {each_filing.name}") {
     clashes = register.filter(holding => clash(holding, filing)).map(holding => copy holding.name)
     if clashes.is_empty() { register.push(filing) }
@@ -65,4 +65,16 @@ pub fn filings_from(drafts: [Draft]) -> List<Filing> {
       filed: january(draft.day),
     }
   })
+}
+
+// Holdings that don't clash. They aren't in date order, and their dates are among the filings'.
+pub fn standing_from(drafts: [Draft]) -> List<Filing> {
+  var standing = List<Filing>()
+  for filing in filings_from(drafts) {
+    if standing.any(holding => clash(holding, filing)) { continue }
+    name = "{filing.name} granted"
+    standing.push(Filing { ..filing, name, name_bytes: copy name.bytes })
+  }
+
+  standing
 }

@@ -1,5 +1,5 @@
 import random
-import ./model { Draft, admit_one_by_one, filings_from }
+import ./model { Draft, admit_one_by_one, filings_from, standing_from }
 import ./samples { filing_at, sample_bands }
 
 test "only filings for the same band and number clash" {
@@ -9,7 +9,7 @@ test "only filings for the same band and number clash" {
   var other_band = filing_at("other band", 0, day: 2)
   other_band.channel.band = "Low"
 
-  var index = Index.new(sample_bands)
+  var index = Index.new(sample_bands, [])
   expect index.submit(first) and index.submit(other_number) and index.submit(other_band)
   expect not index.submit(filing_at("same channel", 0, day: 2))
 }
@@ -21,17 +21,20 @@ test "each band's filings are kept apart by its own distance" {
   var second = filing_at("second", 20 + distance + extra_gap, day: 2)
   (first.channel.band, second.channel.band) = (band, band)
 
-  var index = Index.new(sample_bands)
+  var index = Index.new(sample_bands, [])
   expect index.submit(first)
   expect index.submit(second) == (extra_gap > 0)
 }
 
-test "after each arrival, the index is what date order would give" (drafts: List<Draft>) {
-  filings = filings_from(drafts)
-  var index = Index.new(sample_bands)
+test "after each arrival, the index is what date order would give" (
+  drafts: List<Draft>,
+  granted: List<Draft>,
+) {
+  (filings, standing) = (filings_from(drafts), standing_from(granted))
+  var index = Index.new(sample_bands, standing)
   for arrived, filing in filings {
     is_admitted = index.submit(filing)
-    expected = admit_one_by_one(filings[..arrived + 1])
+    expected = admit_one_by_one(filings[..arrived + 1], standing)
     expect index.decisions() == expected
     expect is_admitted == expected.has(Decision { filing, clashes: [] })
   }
@@ -43,7 +46,7 @@ test "a crowded channel ends the same in any order of arrival" {
   expected = admit_one_by_one(filings)
   rng.shuffle(edit filings)
 
-  var index = Index.new(sample_bands)
+  var index = Index.new(sample_bands, [])
   for filing in filings { _ = index.submit(filing) }
   expect index.decisions() == expected
 }

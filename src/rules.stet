@@ -3,12 +3,14 @@
 import ./contest { Decision }
 import ./filings { Bands, Channel, Filing, comes_first, too_close }
 
-// The decisions are in date order, and each is the one that the decisions before it call for.
-pub spec fn is_right(decisions: [Decision], bands: Bands) -> Bool {
+// The decisions are in date order, and each is the one that the standing holdings and the decisions
+// before it call for.
+pub spec fn is_right(decisions: [Decision], standing: [Filing], bands: Bands) -> Bool {
   is_in_order(decisions)
     and (every decision in decisions { bands.distances.has(decision.filing.channel.band) })
     and every place in 0..decisions.size {
       decisions[place].clashes == names_in_the_way(
+        holdings_on(standing, decisions[place].filing.channel),
         on_channel(decisions[..place], decisions[place].filing.channel),
         decisions[place].filing,
         distance_for(bands, decisions[place].filing.channel),
@@ -17,10 +19,10 @@ pub spec fn is_right(decisions: [Decision], bands: Bands) -> Bool {
 }
 
 // The same, for the decisions of a single channel.
-pub spec fn is_right_for_channel(decisions: [Decision], distance: Int) -> Bool {
+pub spec fn is_right_for_channel(decisions: [Decision], standing: [Filing], distance: Int) -> Bool {
   is_in_order(decisions) and every place in 0..decisions.size {
     decisions[place].clashes
-      == names_in_the_way(decisions[..place], decisions[place].filing, distance)
+      == names_in_the_way(standing, decisions[..place], decisions[place].filing, distance)
   }
 }
 
@@ -44,11 +46,25 @@ pub spec fn rejected_in(decisions: [Decision]) -> [Decision] {
   decisions.filter(decision => not decision.is_admitted())
 }
 
-// The names of the holdings among `earlier` that are too close to `filing`.
-pub spec fn names_in_the_way(earlier: [Decision], filing: Filing, distance: Int) -> [Text] {
-  earlier
-    .filter(other => other.is_admitted() and too_close(other.filing, filing, distance))
-    .map(other => other.filing.name)
+// The names of the holdings that are too close to `filing`, with the standing ones first.
+pub spec fn names_in_the_way(
+  standing: [Filing],
+  earlier: [Decision],
+  filing: Filing,
+  distance: Int,
+) -> [Text] {
+  names_too_close(standing, filing, distance)
+    + earlier
+      .filter(other => other.is_admitted() and too_close(other.filing, filing, distance))
+      .map(other => other.filing.name)
+}
+
+pub spec fn names_too_close(holdings: [Filing], filing: Filing, distance: Int) -> [Text] {
+  holdings.filter(holding => too_close(holding, filing, distance)).map(holding => holding.name)
+}
+
+pub spec fn holdings_on(holdings: [Filing], channel: Channel) -> [Filing] {
+  holdings.filter(holding => holding.channel == channel)
 }
 
 pub spec fn on_channel(decisions: [Decision], channel: Channel) -> [Decision] {

@@ -8,9 +8,14 @@ spec fn has_same_standings(contest: Contest, decisions: [Decision]) -> Bool {
   }
 }
 
-// The names of those among the first `count` filings that block the one at `place`.
+// The names of the standing holdings, and of those among the first `count` filings, that block the
+// one at `place`.
 spec fn blocking_names(contest: Contest, place: Int, count: Int) -> [Text] {
-  if count <= 0 { return [] }
+  filing = contest.filings.get(place) else return []
+  if count <= 0 {
+    return names_too_close(contest.standing, filing, contest.distance)
+  }
+
   names = blocking_names(contest, place, count - 1)
   if blocks(contest, count - 1, place) { names + [contest.filings[count - 1].name] } else { names }
 }
@@ -23,8 +28,12 @@ proof fn blocking_names_are_in_the_way(
 ) {
   require 0 <= count <= place < contest.filings.size == decisions.size
   require has_same_standings(contest, decisions)
-  claim blocking_names(contest, place, count)
-    == names_in_the_way(decisions[..count], contest.filings[place], contest.distance)
+  claim blocking_names(contest, place, count) == names_in_the_way(
+    contest.standing,
+    decisions[..count],
+    contest.filings[place],
+    contest.distance,
+  )
 
   if count > 0 {
     blocking_names_are_in_the_way(contest, decisions, place, count - 1)
@@ -37,11 +46,15 @@ proof fn decisions_are_right(contest: Contest, decisions: [Decision]) {
     decisions[place].clashes == blocking_names(contest, place, place)
   }
 
-  claim is_right_for_channel(decisions, contest.distance)
+  claim is_right_for_channel(decisions, contest.standing, contest.distance)
 
   prove every place in 0..decisions.size {
-    decisions[place].clashes
-      == names_in_the_way(decisions[..place], decisions[place].filing, contest.distance)
+    decisions[place].clashes == names_in_the_way(
+      contest.standing,
+      decisions[..place],
+      decisions[place].filing,
+      contest.distance,
+    )
   } by {
     blocking_names_are_in_the_way(contest, decisions, place, place)
   }

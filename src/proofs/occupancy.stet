@@ -1,19 +1,29 @@
 // Why merging the channels' decisions in date order gives a list that's right as a whole.
 part of occupancy
 
-spec fn is_right_by_channel(decisions: [Decision], bands: Bands) -> Bool {
+spec fn is_right_by_channel(decisions: [Decision], standing: [Filing], bands: Bands) -> Bool {
   (every decision in decisions { bands.distances.has(decision.filing.channel.band) })
     and every channel: Channel {
-      is_right_for_channel(on_channel(decisions, channel), distance_for(bands, channel))
+      is_right_for_channel(
+        on_channel(decisions, channel),
+        holdings_on(standing, channel),
+        distance_for(bands, channel),
+      )
     }
 }
 
-proof fn adding_a_channel(done: [Decision], added: [Decision], channel: Channel, bands: Bands) {
-  require is_right_by_channel(done, bands), bands.distances.has(channel.band)
-  require is_right_for_channel(added, distance_for(bands, channel))
+proof fn adding_a_channel(
+  done: [Decision],
+  added: [Decision],
+  channel: Channel,
+  standing: [Filing],
+  bands: Bands,
+) {
+  require is_right_by_channel(done, standing, bands), bands.distances.has(channel.band)
+  require is_right_for_channel(added, holdings_on(standing, channel), distance_for(bands, channel))
   require every decision in done { decision.filing.channel != channel }
   require every decision in added { decision.filing.channel == channel }
-  claim is_right_by_channel(done + added, bands)
+  claim is_right_by_channel(done + added, standing, bands)
 
   prove every other: Channel {
     identical(
@@ -23,10 +33,15 @@ proof fn adding_a_channel(done: [Decision], added: [Decision], channel: Channel,
   }
 }
 
-proof fn merging_is_right(merged: [Decision], unsorted: [Decision], bands: Bands) {
-  require is_right_by_channel(unsorted, bands), is_permutation(merged, unsorted)
+proof fn merging_is_right(
+  merged: [Decision],
+  unsorted: [Decision],
+  standing: [Filing],
+  bands: Bands,
+) {
+  require is_right_by_channel(unsorted, standing, bands), is_permutation(merged, unsorted)
   require is_in_order(merged), has_distinct_names(merged)
-  claim is_right(merged, bands)
+  claim is_right(merged, standing, bands)
 
   prove every channel: Channel {
     identical(on_channel(merged, channel), on_channel(unsorted, channel))
@@ -36,12 +51,14 @@ proof fn merging_is_right(merged: [Decision], unsorted: [Decision], bands: Bands
 
   prove every place in 0..merged.size {
     merged[place].clashes == rules.names_in_the_way(
+      holdings_on(standing, merged[place].filing.channel),
       on_channel(merged[..place], merged[place].filing.channel),
       merged[place].filing,
       distance_for(bands, merged[place].filing.channel),
     )
   } by {
-    right_at(merged, place, distance_for(bands, merged[place].filing.channel))
+    channel = merged[place].filing.channel
+    right_at(merged, place, holdings_on(standing, channel), distance_for(bands, channel))
   }
 }
 
@@ -78,10 +95,15 @@ proof fn channel_stays_in_order(decisions: [Decision], channel: Channel) {
   }
 }
 
-proof fn right_at(decisions: [Decision], place: Int, distance: Int) {
+proof fn right_at(decisions: [Decision], place: Int, standing: [Filing], distance: Int) {
   require 0 <= place < decisions.size
-  require is_right_for_channel(on_channel(decisions, decisions[place].filing.channel), distance)
+  require is_right_for_channel(
+    on_channel(decisions, decisions[place].filing.channel),
+    standing,
+    distance,
+  )
   claim decisions[place].clashes == rules.names_in_the_way(
+    standing,
     on_channel(decisions[..place], decisions[place].filing.channel),
     decisions[place].filing,
     distance,
