@@ -16,7 +16,7 @@ pub const max_file_bytes = max_file_mib * 1024 * 1024
 pub data Invalid { reason: Text }
 
 // A stray space would otherwise split a region's tally in two.
-type Name = Text
+pub type Name = Text
   where not it.is_empty() and unicode.trim(it) == it, "can't be blank, or start or end with a space"
 
 data BandRow { band: Name, coordination_distance: Metres }

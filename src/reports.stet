@@ -86,7 +86,7 @@ pub fn count_of_filings(count: Size) -> Text {
 
 const tally_columns: List<Text> = ["region", "filings", "admitted", "rejected"]
 
-const filing_columns: List<Text> = [
+pub const filing_columns: List<Text> = [
   "filing", "region", "band", "channel", "easting", "northing", "radius", "filed",
 ]
 
@@ -104,7 +104,7 @@ pub spec fn row_for(filing: Filing) -> List<Text> {
   ]
 }
 
-fn cells_of(filing: Filing) -> List<Text> {
+pub fn cells_of(filing: Filing) -> List<Text> {
   claim result == row_for(filing)
 
   [

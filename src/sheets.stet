@@ -34,3 +34,11 @@ pub fn Sheet.into_text(take self) -> Text {
   var writer = take @writer
   writer.take_text()
 }
+
+// Returns `cell` with each ' that a sheet would put in it.
+pub fn guarded(cell: Str) -> Text {
+  var sheet = Sheet.new()
+  sheet.add([cell])
+  rows = csv.rows(sheet.into_text(), ',') catch _ { panic("a sheet reads back") }
+  rows[0][0]
+}

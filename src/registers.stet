@@ -1,0 +1,84 @@
+// Reads an earlier audit's register.
+import csv
+import json
+import system
+import time
+import ./filings { Channel, ChannelNumber, Filing }
+import ./formats { Invalid, Name }
+import ./reports { filing_columns }
+import ./separation { Area, Metres, Site }
+import ./sheets
+
+// A slash would also make `clashes_with` ambiguous.
+type FilingName = Text where is_filing_name(it), "isn't a name that a filing could have"
+
+fn is_filing_name(name: Str) -> Bool {
+  bytes = system.encode_file_name(name) else return false
+  system.FileName.of(bytes) is not none and not name.starts_with(".")
+}
+
+data Row is csv.Csv {
+  filing: FilingName,
+  region: Name,
+  band: Name,
+  channel: ChannelNumber,
+  easting: Int,
+  northing: Int,
+  radius: Metres,
+  filed: time.Date,
+}
+
+// Returns the holdings in their given order. They aren't checked against the table of bands.
+pub fn parse_register(text: Str) -> List<Filing> {
+  claim if succeeds { result.all_distinct(holding => holding.name) }
+
+  var reader = csv.named_reader(text, ',', filing_columns.size) catch _ { fail wrong_header() }
+  if reader.names != filing_columns { fail wrong_header() }
+
+  var holdings = List<Filing>(), names = Set<Text>()
+  while next_row(edit reader) {
+    holding = read_holding(reader)
+    if names.has(holding.name) {
+      fail Invalid { reason: "{json.quote(holding.name)} is listed twice, on line {reader.line}" }
+    }
+
+    names.add(holding.name)
+    holdings.push(holding)
+  }
+
+  holdings
+}
+
+fn wrong_header() -> Invalid {
+  Invalid { reason: "the header must be {filing_columns.join(",")}, on line 1" }
+}
+
+fn next_row(edit reader: csv.Reader) -> Bool {
+  reader.next() catch e { fail Invalid { reason: "{e}" } }
+}
+
+fn read_holding(reader: csv.Reader) -> Filing {
+  row = reader.decode<Row>(csv.RecordOptions { unescape_formulas: true }) catch e {
+    fail Invalid { reason: "{e}" }
+  }
+
+  holding = Filing {
+    name: row.filing,
+    name_bytes: system.raw_name_bytes(row.filing),
+    region: row.region,
+    channel: Channel { band: row.band, number: row.channel },
+    area: Area { site: Site { easting: row.easting, northing: row.northing }, radius: row.radius },
+    filed: row.filed,
+  }
+
+  // The reader also accepts spellings such as 007 and '007, which the new register would change.
+  for column, cell in reports.cells_of(holding) {
+    given = reader.row[column]
+    if given != cell and given != sheets.guarded(cell) {
+      name = filing_columns[column]
+      fail Invalid { reason: "{name}: isn't written as an audit writes it, on line {reader.line}" }
+    }
+  }
+
+  holding
+}
