@@ -4,16 +4,11 @@ import ./contest { Contest, Decision, in_date_order }
 import ./filings { Bands, Channel, Filing, comes_first, too_close }
 import ./occupancy { Index }
 import ./rules {
-  admitted_in, distance_for, filings_of, has_distinct_names, holdings_on, is_right,
+  admitted_in, clash, distance_for, filings_of, has_distinct_names, holdings_on, is_right,
   names_in_the_way, on_channel, rejected_in,
 }
 
 part proofs/guarantees
-
-// The two are for one channel, and are too close for its band.
-pub spec fn clash(a: Filing, b: Filing, bands: Bands) -> Bool {
-  a.channel == b.channel and too_close(a, b, distance_for(bands, a.channel))
-}
 
 // Rule 2. No two filings in the register clash, whichever way round they're measured.
 pub proof fn register_has_no_clash(

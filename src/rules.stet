@@ -71,6 +71,21 @@ pub spec fn on_channel(decisions: [Decision], channel: Channel) -> [Decision] {
   decisions.filter(decision => decision.filing.channel == channel)
 }
 
+// The two are for one channel, and are too close for its band.
+pub spec fn clash(a: Filing, b: Filing, bands: Bands) -> Bool {
+  a.channel == b.channel and too_close(a, b, distance_for(bands, a.channel))
+}
+
+pub spec fn has_no_clash(holdings: [Filing], bands: Bands) -> Bool {
+  every later in 0..holdings.size {
+    every earlier in 0..later { not clash(holdings[earlier], holdings[later], bands) }
+  }
+}
+
+pub spec fn are_in_table(holdings: [Filing], bands: Bands) -> Bool {
+  every holding in holdings { bands.distances.has(holding.channel.band) }
+}
+
 // The 0 is never relied on, since `is_right` also says that each band is in the table.
 pub spec fn distance_for(bands: Bands, channel: Channel) -> Int {
   bands.distances.get(channel.band) else 0
