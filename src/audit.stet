@@ -9,6 +9,7 @@ import ./filings { Bands, Filing }
 import ./formats { Invalid }
 import ./quarters { Quarter, is_in_quarter }
 import ./rules { has_distinct_names, is_right }
+import ./standing { Standing }
 
 pub data BadFiling { name: Text, reason: Text }
 
@@ -16,8 +17,19 @@ pub data BadFiling { name: Text, reason: Text }
 pub data BadFilings { all: List<BadFiling> }
 
 // Returns a decision for each filing in `folder`, in order of precedence.
-pub fn audit_folder(folder: Path, bands: Bands, quarter: Quarter?) -> List<Decision> {
-  claim if succeeds { is_right(result, [], bands) and has_distinct_names(result) }
+pub fn audit_folder(
+  folder: Path,
+  bands: Bands,
+  standing: Standing,
+  quarter: Quarter?,
+) -> List<Decision> {
+  claim if succeeds {
+    is_right(result, standing.holdings, bands) and has_distinct_names(result)
+  }
+
+  claim if succeeds {
+    every decision in result { not standing.lists(decision.filing.name) }
+  }
 
   // Each entry in the folder is decided once, unless it's hidden, and nothing else is.
   claim if succeeds {
@@ -30,13 +42,19 @@ pub fn audit_folder(folder: Path, bands: Bands, quarter: Quarter?) -> List<Decis
     }
   }
 
-  entries = io.list_names(folder)
+  (entries, taken) = (io.list_names(folder), standing.names())
+  repeated = entries.filter(name => taken.has(name))
+  unseen = entries.filter(name => not taken.has(name))
   with Admissions = mailbox.new() {
-    (problems, index) = admissions.with_owner(bands, [], () => {
-      cores.map(shuffled(entries), name => audit_entry(folder, name, bands, quarter))
+    (problems, index) = admissions.with_owner(bands, standing.holdings, () => {
+      cores.map(shuffled(unseen), name => audit_entry(folder, name, bands, quarter))
     })
 
-    bad_filings = problems.filter_map(problem => problem)
+    bad_filings = problems.filter_map(problem => problem) + repeated.map(name => BadFiling {
+      name,
+      reason: "has the name of a holding in the register",
+    })
+
     if not bad_filings.is_empty() {
       fail BadFilings { all: bad_filings.sorted_by(bad => bad.name[..]) }
     }

@@ -1,5 +1,5 @@
 import system { FakeDisk }
-import ./model { Draft, admit_one_by_one, filings_from }
+import ./model { Draft, admit_one_by_one, filings_from, standing_from }
 import ./samples { band_table, filing_at, form_of }
 
 with Fs, Disk, FileInfo, FileControl = FakeDisk.new()
@@ -9,12 +9,14 @@ fn save_filings(filings: [Filing]) {
   for filing in filings { io.save("in/{filing.name}", form_of(filing)) }
 }
 
-fn audit() -> List<Decision> { audit_folder("in", formats.parse_bands(band_table), none) }
+fn audit(holdings: [Filing] = []) -> List<Decision> {
+  audit_folder("in", formats.parse_bands(band_table), Standing { holdings }, none)
+}
 
-test "a folder's audit is what date order would give" (drafts: List<Draft>) {
-  filings = filings_from(drafts)
+test "a folder's audit is what date order would give" (drafts: List<Draft>, granted: List<Draft>) {
+  (filings, standing) = (filings_from(drafts), standing_from(granted))
   save_filings(filings)
-  expect audit() == admit_one_by_one(filings)
+  expect audit(standing) == admit_one_by_one(filings, standing)
 }
 
 test "whatever the workers' order or the disk does, an audit is right or it fails" {

@@ -1,4 +1,4 @@
-// filing-audit FILINGS --bands FILE --out FOLDER [--quarter YYYY-QN]
+// filing-audit FILINGS --bands FILE --out FOLDER [--register FILE] [--quarter YYYY-QN]
 import cli
 import file_trees
 import io
@@ -9,21 +9,25 @@ import ./contest { Decision }
 import ./filings { Bands }
 import ./formats { Invalid }
 import ./quarters { Quarter }
+import ./registers
 import ./reports
-import ./rules { has_distinct_names, is_right }
+import ./rules { has_distinct_names, has_no_clash, is_right }
+import ./standing { Standing }
 
 // Audits a folder of licence filings, and writes the register, the rejections and a tally.
 data Options {
-  filings: cli.File,  // the folder of filings, one JSON file each
-  bands: cli.File,    // a CSV file with the columns band and coordination_distance
-  out: cli.File,      // a new folder for the reports
-  quarter: Quarter?,  // refuse filings that are dated outside this quarter, such as 2026-Q4
+  filings: cli.File,    // the folder of filings, one JSON file each
+  bands: cli.File,      // a CSV file with the columns band and coordination_distance
+  out: cli.File,        // a new folder for the reports
+  register: cli.File?,  // an earlier audit's register.csv, whose holdings beat every filing
+  quarter: Quarter?,    // refuse filings that are dated outside this quarter, such as 2026-Q4
 }
 
 Options is cli.Cli {
   filings as "FILINGS",
   bands as "--bands FILE",
   out as "--out FOLDER",
+  register as "--register FILE",
   quarter as "--quarter YYYY-QN"
 }
 
@@ -36,13 +40,16 @@ table Exit     | code: u8 {
 data Failure { exit: Exit, message: Text }
 
 // Reports are only saved for an audit that succeeded, and nothing else changes a file.
-claim before save_reports(_, decisions) { audit.audit_folder returned decisions }
+claim before save_reports(_, _, decisions) { audit.audit_folder returned decisions }
 claim never uses files except [files.read, save_reports]
 
 // What's saved is right for the auditor's own table of bands.
-claim before save_reports(_, decisions) {
+claim before save_reports(_, standing, decisions) {
   has_distinct_names(decisions)
-    and any formats.parse_bands(_) returned bands { is_right(decisions, [], bands) }
+    and (every decision in decisions { not standing.lists(decision.filing.name) })
+    and any formats.parse_bands(_) returned bands {
+      has_no_clash(standing.holdings, bands) and is_right(decisions, standing.holdings, bands)
+    }
 }
 
 // No file can use up memory by its size alone. These are the only ways that one is read.
@@ -75,19 +82,35 @@ fn main() -> u8 {
 
 fn run(options: Options) {
   // The counts are printed only once the reports are saved, and are of the same decisions.
-  claim before io.write_stdout(line) {
-    any save_reports(_, decisions) returned _ { line == reports.summary(decisions) + "\n" }
+  claim before io.write_stdout(lines) {
+    any save_reports(_, standing, decisions) returned _ {
+      lines
+        == reports.summary(decisions)
+          + "\n"
+          + if options.register is none {
+            ""
+          } else {
+            reports.register_summary(standing, decisions) + "\n"
+          }
+    }
   }
 
   claim if succeeds { save_reports returned _ and io.write_stdout called }
 
   (filings, out) = (options.filings.path(), options.out.path())
   check_destination(out, filings)
-  decisions = decide(filings, read_bands(options.bands.path()), options.quarter)
-  save_reports(out, decisions)
+  bands = read_bands(options.bands.path())
+  standing = read_standing(options, bands)
+  decisions = decide(filings, bands, standing, options.quarter)
+  save_reports(out, standing, decisions)
+
+  var counts = reports.summary(decisions) + "\n"
+  if options.register is not none {
+    counts += reports.register_summary(standing, decisions) + "\n"
+  }
 
   // A retry would only be refused, since --out now exists, so this isn't a failure.
-  io.write_stdout(reports.summary(decisions) + "\n") catch e {
+  io.write_stdout(counts) catch e {
     Log.line(complaint("the reports are saved, but the counts can't be printed: {e.reason}"))
   }
 }
@@ -104,18 +127,32 @@ fn check_destination(out: Path, filings: Path) {
 }
 
 fn read_bands(path: Path) -> Bands {
-  formats.parse_bands(io.read_text(path, formats.max_file_bytes)) catch e {
-    message = match e {
-      Invalid(invalid) => "--bands: {invalid.reason}"
-      io.Error(failure) => "{failure}"
-    }
+  formats.parse_bands(read_input(path)) catch Invalid(e) { fail refused("--bands", e) }
+}
 
-    fail Failure { exit: :cannot_audit, message }
+fn read_standing(options: Options, bands: Bands) -> Standing {
+  file = options.register else return Standing {}
+  holdings = registers.parse_register(read_input(file.path())) catch Invalid(e) {
+    fail refused("--register", e)
+  }
+
+  standing = Standing { holdings }
+  standing.check(bands) catch e { fail refused("--register", e) }
+  standing
+}
+
+fn read_input(path: Path) -> Text {
+  io.read_text(path, formats.max_file_bytes) catch e {
+    fail Failure { exit: :cannot_audit, message: "{e}" }
   }
 }
 
-fn decide(filings: Path, bands: Bands, quarter: Quarter?) -> List<Decision> {
-  audit.audit_folder(filings, bands, quarter) catch e {
+fn refused(option: Str, invalid: Invalid) -> Failure {
+  Failure { exit: :cannot_audit, message: "{option}: {invalid.reason}" }
+}
+
+fn decide(filings: Path, bands: Bands, standing: Standing, quarter: Quarter?) -> List<Decision> {
+  audit.audit_folder(filings, bands, standing, quarter) catch e {
     BadFilings(bad) = e else fail Failure { exit: :cannot_audit, message: "{e}" }
     for filing in bad.all {
       Log.line(complaint("{json.quote(filing.name)}: {filing.reason}"))
@@ -127,10 +164,10 @@ fn decide(filings: Path, bands: Bands, quarter: Quarter?) -> List<Decision> {
 }
 
 // The folder has to be new, and appears whole or not at all, so its reports come from one audit.
-fn save_reports(out: Path, decisions: [Decision]) {
+fn save_reports(out: Path, standing: Standing, decisions: [Decision]) {
   // Each report goes under its own name, and none is left out.
   claim before add_report(_, name, text) {
-    (name == "register.csv" and text == reports.register(decisions))
+    (name == "register.csv" and text == reports.register(standing.holdings, decisions))
       or (name == "rejections.csv" and text == reports.rejections(decisions))
       or (name == "tally.csv" and text == reports.tally(decisions))
   }
@@ -157,7 +194,7 @@ fn save_reports(out: Path, decisions: [Decision]) {
 
   options = system.TreeOptions { max_total_bytes: Size.largest(), mode: 0o666 }
   file_trees.save_tree_with(out, options, (edit tree) => {
-    add_report(edit tree, "register.csv", reports.register(decisions))
+    add_report(edit tree, "register.csv", reports.register(standing.holdings, decisions))
     add_report(edit tree, "rejections.csv", reports.rejections(decisions))
     add_report(edit tree, "tally.csv", reports.tally(decisions))
   }) catch e {

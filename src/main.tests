@@ -2,9 +2,11 @@
 import server/scenarios {
   CommandResult, check_all_or_nothing, check_concurrent, read_file, run_command, write_file,
 }
+import ./model { Draft, filings_from }
 import ./samples { band_table, filing_at, form_of }
 
 const command = "in --bands bands.csv --out out"
+const header = "filing,region,band,channel,easting,northing,radius,filed"
 
 // Each of the three filings clashes with the next, and their dates run against their names.
 fn with_tool(scene: fn()) {
@@ -135,5 +137,86 @@ test "two audits into one folder act as if one ran after the other" with scenari
   with_tool(() => {
     write_file("other/z.json", form_of(filing_at("z", 0, day: 1)))
     check_concurrent(command, "other --bands bands.csv --out out", busy: ["busy"])
+  })
+}
+
+test "standing holdings beat earlier filings, and lead the new register" with scenarios {
+  with_tool(() => {
+    // An audit puts a row in quotes if it has a minus sign.
+    rows = """
+      "z","South","UHF","21","-1","0","10","2027-02-02"
+      y,South,UHF,21,30,0,10,2027-02-01
+
+      """
+    write_file("old.csv", "{header}\n{rows}")
+    write_file("in/d.json", form_of(filing_at("d", 61, day: 4)))
+    expect run_command("{command} --register old.csv") == CommandResult {
+      stdout: """
+        4 filings: 1 admitted, 3 rejected
+        register: 2 before, 0 surrendered, 1 added, 3 now
+
+        """,
+    }
+
+    expect read_file("out/register.csv")
+      == "{header}\n{rows}d.json,North,UHF,21,61,0,10,2027-01-04\n"
+    expect read_file("out/rejections.csv") == """
+      {header},clashes_with
+      c.json,North,UHF,21,60,0,10,2027-01-01,y
+      b.json,North,UHF,21,30,0,10,2027-01-02,y
+      a.json,North,UHF,21,0,0,10,2027-01-03,z / y
+
+      """
+    expect read_file("out/tally.csv") == "region,filings,admitted,rejected\nNorth,4,1,3\n"
+  })
+}
+
+test "a filing with a standing holding's name is listed with the other bad ones" with scenarios {
+  with_tool(() => {
+    write_file("old.csv", "{header}\nb.json,North,UHF,1,0,0,10,2026-10-01\n")
+    write_file("in/d.json", "")
+    expect run_command("{command} --register old.csv") == refusal(1, [
+      `"b.json": has the name of a holding in the register`,
+      `"d.json": must be JSON, but is empty`,
+      "2 filings can't be used, so nothing was written",
+    ])
+    expect read_file("out/register.csv") is none
+  })
+}
+
+test "a register that can't be used is reported ahead of any bad filing" with scenarios {
+  with_tool(() => {
+    write_file("in/d.json", "")
+    expect run_command("{command} --register old.csv")
+      == refusal(2, [`"old.csv": no such file or folder`])
+    write_file("old.csv", "{header},clashes_with\n")
+    expect run_command("{command} --register old.csv")
+      == refusal(2, ["--register: the header must be {header}, on line 1"])
+    write_file("old.csv", "{header}\nx,N,UHF,1,0,0,0,2026-10-01\ny,N,UHF,1,10,0,0,2026-10-01\n")
+    expect run_command("{command} --register old.csv")
+      == refusal(2, [`--register: "x" and "y" are too close`])
+    expect read_file("out/register.csv") is none
+  })
+}
+
+test "successive audits end in the register of one audit of all their filings" (drafts: List<Draft>)
+    with scenarios {
+  with_tool(() => {
+    write_file("r0/register.csv", header)
+    for folder in ["all", "q1", "q2", "q3"] { write_file("{folder}/.keep", "") }
+    for filing in filings_from(drafts) {
+      quarter = (filing.filed.day + 1) / 2
+      form = form_of(filing).replace("2027-01-", "2027-0{3 * quarter}-")
+      write_file("all/={filing.name}", form)
+      write_file("q{quarter}/={filing.name}", form)
+    }
+
+    for n in 1..=3 {
+      options = "--register r{n - 1}/register.csv --quarter 2027-Q{n}"
+      expect run_command("q{n} --bands bands.csv --out r{n} {options}").exit_code == 0
+    }
+
+    expect run_command("all --bands bands.csv --out pooled").exit_code == 0
+    expect read_file("r3/register.csv") == read_file("pooled/register.csv")
   })
 }

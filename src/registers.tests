@@ -1,4 +1,3 @@
-import ./contest { Decision }
 import ./samples { filing_at }
 
 const header = "filing,region,band,channel,easting,northing,radius,filed"
@@ -9,9 +8,7 @@ fn problem_with(text: Str) -> Text {
   "none"
 }
 
-fn written(holdings: [Filing]) -> Text {
-  reports.register(holdings.map(filing => Decision { filing, clashes: [] }))
-}
+fn written(holdings: [Filing]) -> Text { reports.register(holdings, []) }
 
 test "a register's rows are read in their given order, however its lines end" {
   (mark, end) = (each("", "\u{feff}"), each("\n", "\r\n"))

@@ -1,21 +1,30 @@
-// The three reports, as CSV, and the line that sums them up.
+// The three reports, as CSV, and the lines that sum them up.
 import csv
 import ./contest { Decision }
 import ./filings { Filing }
 import ./rules { admitted_in, rejected_in }
 import ./sheets { Sheet, has_rows }
+import ./standing { Standing }
 import ./tallies { RegionCounts }
 
-pub spec fn register_rows(decisions: [Decision]) -> [List<Text>] {
-  [filing_columns] + admitted_in(decisions).map(decision => row_for(decision.filing))
+pub spec fn register_rows(standing: [Filing], decisions: [Decision]) -> [List<Text>] {
+  [filing_columns]
+    + standing.map(holding => row_for(holding))
+    + admitted_in(decisions).map(decision => row_for(decision.filing))
 }
 
-pub fn register(decisions: [Decision]) -> Text {
-  claim has_rows(result, register_rows(decisions)) and csv.is_formula_free(result)
+pub fn register(standing: [Filing], decisions: [Decision]) -> Text {
+  claim has_rows(result, register_rows(standing, decisions)) and csv.is_formula_free(result)
 
   var sheet = new_sheet(filing_columns)
+  for done, holding in standing {
+    invariant sheet.rows == register_rows(standing[..done], [])
+
+    sheet.add(cells_of(holding))
+  }
+
   for done, decision in decisions {
-    invariant sheet.rows == register_rows(decisions[..done])
+    invariant sheet.rows == register_rows(standing, decisions[..done])
 
     if decision.is_admitted() { sheet.add(cells_of(decision.filing)) }
   }
@@ -77,6 +86,12 @@ pub fn summary(decisions: [Decision]) -> Text {
 
   counts = tallies.count(decisions)
   "{count_of_filings(counts.filings)}: {counts.admitted} admitted, {counts.rejected} rejected"
+}
+
+// The second line, for an audit that was given a register.
+pub fn register_summary(standing: Standing, decisions: [Decision]) -> Text {
+  (kept, added) = (standing.holdings.size, tallies.count(decisions).admitted)
+  "register: {kept} before, 0 surrendered, {added} added, {kept + added} now"
 }
 
 // `with_noun` would put commas in the number.

@@ -13,7 +13,7 @@ test "each filing is in the register or the rejections, and in its region's tall
     decided("c", "South", ["a", "b"]),
     decided("d", "East", ["b"]),
   ]
-  expect register(decisions) == """
+  expect register([], decisions) == """
     {header}
     a,South,UHF,21,5,0,10,2027-01-04
     b,North,UHF,21,5,0,10,2027-01-04
@@ -35,7 +35,7 @@ test "each filing is in the register or the rejections, and in its region's tall
 }
 
 test "with no filings, each report is just its header" {
-  expect register([]) == "{header}\n"
+  expect register([], []) == "{header}\n"
   expect rejections([]) == "{header},clashes_with\n"
   expect tally([]) == "region,filings,admitted,rejected\n"
 }
@@ -46,7 +46,7 @@ test "an applicant's text can't add a row or run as a formula" {
 }
 
 test "a negative coordinate stays a number" {
-  rows = csv.rows(register([Decision { filing: filing_at("a", -5, day: 4), clashes: [] }]), ',')
+  rows = csv.rows(register([], [Decision { filing: filing_at("a", -5, day: 4), clashes: [] }]), ',')
   expect rows[1] == ["a", "North", "UHF", "21", "-5", "0", "10", "2027-01-04"]
 }
 

@@ -7,9 +7,13 @@ import ./rules { are_in_table, has_no_clash }
 // The rows of an earlier register, in their given order. The default is an empty one.
 pub data Standing { holdings: List<Filing> = [] }
 
+pub spec fn Standing.lists(self, name: Text) -> Bool {
+  any holding in @holdings { holding.name == name }
+}
+
 // Every name in the register, none of which a filing may have.
 pub fn Standing.names(self) -> Set<Text> {
-  claim every holding in @holdings { result.has(holding.name) }
+  claim every name: Text { result.has(name) == @lists(name) }
 
   Set.of(@holdings.map(holding => copy holding.name))
 }
