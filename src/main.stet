@@ -1,4 +1,5 @@
-// filing-audit FILINGS --bands FILE --out FOLDER [--register FILE] [--quarter YYYY-QN]
+// filing-audit FILINGS --bands FILE --out FOLDER
+//   [--register FILE [--surrendered FILE]] [--quarter YYYY-QN]
 import cli
 import file_trees
 import io
@@ -16,18 +17,20 @@ import ./standing { Standing }
 
 // Audits a folder of licence filings, and writes the register, the rejections and a tally.
 data Options {
-  filings: cli.File,    // the folder of filings, one JSON file each
-  bands: cli.File,      // a CSV file with the columns band and coordination_distance
-  out: cli.File,        // a new folder for the reports
-  register: cli.File?,  // an earlier audit's register.csv, whose holdings beat every filing
-  quarter: Quarter?,    // refuse filings that are dated outside this quarter, such as 2026-Q4
-}
+  filings: cli.File,       // the folder of filings, one JSON file each
+  bands: cli.File,         // a CSV file with the columns band and coordination_distance
+  out: cli.File,           // a new folder for the reports
+  register: cli.File?,     // an earlier audit's register.csv, whose holdings beat every filing
+  surrendered: cli.File?,  // a CSV file whose column filing names the holdings that have ended
+  quarter: Quarter?,       // refuse filings that are dated outside this quarter, such as 2026-Q4
+} where surrendered is none or register is not none, "--surrendered needs --register"
 
 Options is cli.Cli {
   filings as "FILINGS",
   bands as "--bands FILE",
   out as "--out FOLDER",
   register as "--register FILE",
+  surrendered as "--surrendered FILE",
   quarter as "--quarter YYYY-QN"
 }
 
@@ -132,13 +135,21 @@ fn read_bands(path: Path) -> Bands {
 
 fn read_standing(options: Options, bands: Bands) -> Standing {
   file = options.register else return Standing {}
-  holdings = registers.parse_register(read_input(file.path())) catch Invalid(e) {
+  register = registers.parse_register(read_input(file.path())) catch Invalid(e) {
     fail refused("--register", e)
   }
 
-  standing = Standing { holdings }
+  standing = Standing.of(register, read_surrenders(options)) catch Invalid(e) {
+    fail refused("--surrendered", e)
+  }
+
   standing.check(bands) catch e { fail refused("--register", e) }
   standing
+}
+
+fn read_surrenders(options: Options) -> Set<Text> {
+  file = options.surrendered else return Set()
+  registers.parse_surrenders(read_input(file.path()))
 }
 
 fn read_input(path: Path) -> Text {

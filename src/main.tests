@@ -220,3 +220,64 @@ test "successive audits end in the register of one audit of all their filings" (
     expect read_file("r3/register.csv") == read_file("pooled/register.csv")
   })
 }
+
+const surrendering = "{command} --register old.csv --surrendered ended.csv"
+
+test "a surrendered holding blocks nobody, and isn't checked or carried over" with scenarios {
+  with_tool(() => {
+    write_file(
+      "old.csv",
+      """
+        {header}
+        x,North,UHF,21,60,0,10,2026-10-01
+        y,North,UHF,21,30,0,10,2026-10-01
+        z,North,LW,21,0,0,10,2026-10-01
+        kept,North,UHF,21,0,0,10,2026-10-01
+        """,
+    )
+    write_file("ended.csv", "filing\nz\nx\ny\n")
+    expect run_command(surrendering) == CommandResult {
+      stdout: """
+        3 filings: 1 admitted, 2 rejected
+        register: 4 before, 3 surrendered, 1 added, 2 now
+
+        """,
+    }
+
+    expect read_file("out/register.csv") == """
+      {header}
+      kept,North,UHF,21,0,0,10,2026-10-01
+      c.json,North,UHF,21,60,0,10,2027-01-01
+
+      """
+  })
+}
+
+test "a filing can't have a surrendered holding's name" with scenarios {
+  with_tool(() => {
+    write_file("old.csv", "{header}\nb.json,North,UHF,1,0,0,10,2026-10-01\n")
+    write_file("ended.csv", "filing\nb.json\n")
+    expect run_command(surrendering) == refusal(1, [
+      `"b.json": has the name of a holding in the register`,
+      "1 filing can't be used, so nothing was written",
+    ])
+  })
+}
+
+test "surrenders that can't be used are reported ahead of any bad filing" with scenarios {
+  with_tool(() => {
+    write_file("in/d.json", "")
+    write_file("old.csv", "{header}\nx,North,UHF,1,0,0,10,2026-10-01\n")
+    expect run_command(surrendering) == refusal(2, [`"ended.csv": no such file or folder`])
+    write_file("ended.csv", "filing\nx\nx\n")
+    expect run_command(surrendering)
+      == refusal(2, [`--surrendered: "x" is listed twice, on line 3`])
+    write_file("ended.csv", "filing\nx\na.json\n")
+    expect run_command(surrendering)
+      == refusal(2, [`--surrendered: "a.json" isn't in the register`])
+
+    alone = run_command("{command} --surrendered ended.csv")
+    expect alone.exit_code == 2 and alone.stderr.contains("--surrendered needs --register")
+    expect read_file("out/register.csv") is none
+  })
+}

@@ -1,4 +1,4 @@
-// Reads an earlier audit's register.
+// Reads an earlier audit's register, and the list of licences that have ended since.
 import csv
 import json
 import system
@@ -38,15 +38,43 @@ pub fn parse_register(text: Str) -> List<Filing> {
   var holdings = List<Filing>(), names = Set<Text>()
   while next_row(edit reader) {
     holding = read_holding(reader)
-    if names.has(holding.name) {
-      fail Invalid { reason: "{json.quote(holding.name)} is listed twice, on line {reader.line}" }
-    }
-
-    names.add(holding.name)
+    add_once(edit names, holding.name, reader.line)
     holdings.push(holding)
   }
 
   holdings
+}
+
+// Returns the names in the column `filing`.
+pub fn parse_surrenders(text: Str) -> Set<Text> {
+  // A named reader would refuse two columns with one name, even if both are ignored.
+  var reader = csv.reader(text, ',')
+  _ = next_row(edit reader)
+  header = copy reader.row
+  column = header.find("filing") else fail Invalid { reason: "there's no column named filing" }
+  if header.count(name => name == "filing") > 1 {
+    fail Invalid { reason: "there's more than one column named filing" }
+  }
+
+  var names = Set<Text>()
+  while next_row(edit reader) {
+    // A name with a comma and no quotes could otherwise surrender another holding.
+    if reader.row.size != header.size {
+      fail Invalid { reason: "a row needs one cell for each column, on line {reader.line}" }
+    }
+
+    add_once(edit names, csv.unescape_formula(reader.row[column]), reader.line)
+  }
+
+  names
+}
+
+fn add_once(edit names: Set<Text>, name: Str, line: Size) {
+  if names.has(name) {
+    fail Invalid { reason: "{json.quote(name)} is listed twice, on line {line}" }
+  }
+
+  names.add(name)
 }
 
 fn wrong_header() -> Invalid {

@@ -114,6 +114,7 @@ test "whatever an audit writes, the next one reads back" (
   }
 
   expect parse_register(written([holding])) == [holding]
+  expect parse_surrenders(written([holding])).keys() == [name]
 }
 
 test "a damaged register is read or refused, and never panics" (position: u16, new_byte: Ascii?) {
@@ -122,4 +123,30 @@ test "a damaged register is read or refused, and never panics" (position: u16, n
   if new_byte is some(byte) { contents[at] = byte } else { contents.truncate(at) }
   holdings = parse_register(contents.utf8_lossy()) catch Invalid(_) { return }
   expect parse_register(written(holdings)) == holdings
+}
+
+fn problem_with_surrenders(text: Str) -> Text {
+  _ = parse_surrenders(text) catch e { return e.reason }
+  "none"
+}
+
+test "a list of surrenders is read by its column filing, and any others are ignored" {
+  text = each(
+    "filing\na\n'=b\n",
+    "\u{feff}filing,reason\r\na,expired\r\n\r\n'=b,\r\n",
+    "note,note,,filing\n1,2,3,a\n,,,\"'=b\"",
+    written([filing_at("a", 0, day: 1), filing_at("=b", 0, day: 1)]),
+  )
+  expect parse_surrenders(text).keys() == ["a", "=b"]
+  expect parse_surrenders("filing").is_empty()
+}
+
+test "a list of surrenders has to name each holding plainly, and once" {
+  expect problem_with_surrenders(each("", "a.json\n", "Filing\n"))
+    == "there's no column named filing"
+  expect problem_with_surrenders("filing,filing\n") == "there's more than one column named filing"
+  expect problem_with_surrenders("filing\na\nb\na\n") == `"a" is listed twice, on line 4`
+  expect problem_with_surrenders(each("filing\na,b\n", "reason,filing\na\n"))
+    == "a row needs one cell for each column, on line 2"
+  expect problem_with_surrenders("filing\n\"a\n").contains("line 2")
 }

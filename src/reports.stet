@@ -90,8 +90,9 @@ pub fn summary(decisions: [Decision]) -> Text {
 
 // The second line, for an audit that was given a register.
 pub fn register_summary(standing: Standing, decisions: [Decision]) -> Text {
-  (kept, added) = (standing.holdings.size, tallies.count(decisions).admitted)
-  "register: {kept} before, 0 surrendered, {added} added, {kept + added} now"
+  (kept, ended) = (standing.holdings.size, standing.surrendered.size)
+  added = tallies.count(decisions).admitted
+  "register: {kept + ended} before, {ended} surrendered, {added} added, {kept + added} now"
 }
 
 // `with_noun` would put commas in the number.

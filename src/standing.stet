@@ -4,21 +4,48 @@ import ./filings { Bands, Filing }
 import ./formats { Invalid }
 import ./rules { are_in_table, has_no_clash }
 
-// The rows of an earlier register, in their given order. The default is an empty one.
-pub data Standing { holdings: List<Filing> = [] }
+// The rows of an earlier register, in their given order. The default is an empty one. Those that
+// are `surrendered` have left `holdings`, and only their names still count.
+pub data Standing { holdings: List<Filing> = [], surrendered: List<Filing> = [] }
+
+// Splits a register by the names of the licences that have `ended`, which all have to be in it.
+pub fn Standing.of(register: [Filing], ended: Set<Text>) -> Standing {
+  claim succeeds == every name in ended {
+    any holding in register { holding.name == name }
+  }
+
+  claim if succeeds {
+    result.holdings == register.filter(holding => not ended.has(holding.name))
+      and result.surrendered == register.filter(holding => ended.has(holding.name))
+  }
+
+  names = names_of(register)
+  for name in ended {
+    if not names.has(name) {
+      fail Invalid { reason: "{json.quote(name)} isn't in the register" }
+    }
+  }
+
+  Standing {
+    holdings: register.filter(holding => not ended.has(holding.name)),
+    surrendered: register.filter(holding => ended.has(holding.name)),
+  }
+}
 
 pub spec fn Standing.lists(self, name: Text) -> Bool {
-  any holding in @holdings { holding.name == name }
+  any holding in @holdings + @surrendered { holding.name == name }
 }
 
 // Every name in the register, none of which a filing may have.
 pub fn Standing.names(self) -> Set<Text> {
   claim every name: Text { result.has(name) == @lists(name) }
 
-  Set.of(@holdings.map(holding => copy holding.name))
+  names_of(@holdings).union(names_of(@surrendered))
 }
 
-// Refuses holdings that this audit's table of bands wouldn't allow.
+fn names_of(holdings: [Filing]) -> Set<Text> { Set.of(holdings.map(holding => copy holding.name)) }
+
+// Refuses holdings that this audit's table of bands wouldn't allow, unless they're surrendered.
 pub fn Standing.check(self, bands: Bands) {
   claim succeeds == (are_in_table(@holdings, bands) and has_no_clash(@holdings, bands))
 
