@@ -281,3 +281,117 @@ test "surrenders that can't be used are reported ahead of any bad filing" with s
     expect read_file("out/register.csv") is none
   })
 }
+
+// The rest are the owner's worked examples, which share a table of bands and a radius.
+fn with_national_bands(scene: fn()) {
+  bands = "band,coordination_distance\nFM,20000\nUHF,8000\n"
+  scenarios.run(main, autostart: false, files: [("bands.csv", bands)], scene)
+}
+
+fn submit_form(
+  path: Str,
+  region: Str,
+  easting: Int,
+  northing: Int,
+  filed: Str,
+  band: Str = "FM",
+  channel: Int = 7,
+) {
+  write_file(path, """
+    \{"region": "{region}", "band": "{band}", "channel": {channel}, "easting": {easting},
+     "northing": {northing}, "radius": 15000, "filed": "{filed}"}
+    """)
+}
+
+fn printed(lines: [Str]) -> CommandResult { CommandResult { stdout: lines.join("\n") + "\n" } }
+
+test "three quarters build on each other, and none can be entered twice" with scenarios {
+  with_national_bands(() => {
+    submit_form("q3/ashby.json", "Midlands", 400_000, 300_000, "2026-07-01")
+    submit_form("q3/brack.json", "Midlands", 440_000, 300_000, "2026-08-15")
+    submit_form("q3/=isles.json", "Isles, West", -5_000, 900_000, "2026-09-30")
+    expect run_command("q3 --bands bands.csv --out r3 --quarter 2026-Q3")
+      == printed(["3 filings: 2 admitted, 1 rejected"])
+
+    submit_form("q4/colne.json", "North", 370_000, 340_000, "2026-10-01")
+    submit_form("q4/dunmow.json", "East", 450_001, 300_000, "2026-11-20")
+    submit_form("q4/epping.json", "East", 490_000, 300_000, "2026-12-31")
+    submit_form("q4/frome.json", "Midlands", 400_000, 300_000, "2026-12-01", band: "UHF")
+    submit_form("q4/garry.json", "Isles, West", -5_000, 910_000, "2026-10-05")
+    expect run_command("q4 --bands bands.csv --out r4 --register r3/register.csv --quarter 2026-Q4")
+      == printed([
+        "5 filings: 2 admitted, 3 rejected",
+        "register: 2 before, 0 surrendered, 2 added, 4 now",
+      ])
+    expect read_file("r4/register.csv") == """
+      {header}
+      ashby.json,Midlands,FM,7,400000,300000,15000,2026-07-01
+      "'=isles.json","Isles, West","FM","7","-5000","900000","15000","2026-09-30"
+      dunmow.json,East,FM,7,450001,300000,15000,2026-11-20
+      frome.json,Midlands,UHF,7,400000,300000,15000,2026-12-01
+
+      """
+
+    write_file("ended.csv", "filing,reason\r\n'=isles.json,expired\r\n")
+    submit_form("q1/harris.json", "Isles, West", -5_000, 910_000, "2027-01-04")
+    submit_form("q1/ilkley.json", "Midlands", 425_000, 300_000, "2027-01-05")
+    options = "--register r4/register.csv --surrendered ended.csv --quarter 2027-Q1"
+    expect run_command("q1 --bands bands.csv --out r1 {options}") == printed([
+      "2 filings: 1 admitted, 1 rejected",
+      "register: 4 before, 1 surrendered, 1 added, 4 now",
+    ])
+
+    expect run_command("q4 --bands bands.csv --out again --register r1/register.csv")
+      == refusal(1, [
+        `"dunmow.json": has the name of a holding in the register`,
+        `"frome.json": has the name of a holding in the register`,
+        "2 filings can't be used, so nothing was written",
+      ])
+  })
+}
+
+const clashing_register = """
+  {header}
+  ashby.json,Midlands,FM,7,400000,300000,15000,2026-07-01
+  brack.json,Midlands,FM,7,450000,300000,15000,2026-08-15
+
+  """
+
+test "surrenders make a register usable again, and a backdated filing loses" with scenarios {
+  with_national_bands(() => {
+    write_file("old.csv", "{clashing_register}olden.json,North,LW,1,0,0,90000,2026-09-01\n")
+    write_file("ended.csv", "filing\nbrack.json\nolden.json\n")
+    submit_form("in/backdated.json", "Midlands", 430_000, 300_000, "2016-10-02")
+    submit_form("in/colne.json", "East", 460_000, 300_000, "2026-10-03")
+    submit_form("in/dunmow.json", "East", 460_000, 300_000, "2026-10-04", channel: 8)
+    expect run_command(surrendering) == printed([
+      "3 filings: 2 admitted, 1 rejected",
+      "register: 3 before, 2 surrendered, 2 added, 3 now",
+    ])
+  })
+}
+
+test "a clashing register is refused, and so are the rejections in its place" with scenarios {
+  with_national_bands(() => {
+    submit_form("in/colne.json", "East", 0, 0, "2026-10-03", band: each("LW", "FM"))
+    write_file("register.csv", clashing_register)
+    expect run_command("{command} --register register.csv")
+      == refusal(2, [`--register: "ashby.json" and "brack.json" are too close`])
+
+    row = "brack.json,Midlands,FM,7,440000,300000,15000,2026-08-15,ashby.json"
+    write_file("rejections.csv", "{header},clashes_with\n{row}\n")
+    expect run_command("{command} --register rejections.csv")
+      == refusal(2, ["--register: the header must be {header}, on line 1"])
+  })
+}
+
+test "the day before a quarter is outside it" with scenarios {
+  with_national_bands(() => {
+    submit_form("in/colne.json", "East", 0, 0, "2026-10-01")
+    submit_form("in/early.json", "East", 0, 0, "2026-09-30", channel: 8)
+    expect run_command("{command} --quarter 2026-Q4") == refusal(1, [
+      `"early.json": is dated 2026-09-30, which is outside 2026-Q4`,
+      "1 filing can't be used, so nothing was written",
+    ])
+  })
+}
