@@ -50,21 +50,28 @@ def marked(cell):
     return "'" + cell if cell.startswith("\n") else cell
 
 
-def plain_audit(filings):
+def row_of(name, form):
+    return [marked(name)] + [str(value) for value in form.values()]
+
+
+def plain_audit(filings, standing):
     holdings = collections.defaultdict(list)
     counts = collections.defaultdict(lambda: [0, 0, 0])
     register, rejections = [], []
+    for name, old in standing.items():
+        holdings[old["band"], old["channel"]].append((name, old))
+        register.append(row_of(name, old))
     for name in sorted(filings, key=lambda name: (filings[name]["filed"], name.encode())):
         new = filings[name]
         on_channel = holdings[new["band"], new["channel"]]
-        clashes = [other for other in on_channel if clash(filings[other], new)]
-        row = [marked(name)] + [str(value) for value in new.values()]
+        clashes = [other for other, held in on_channel if clash(held, new)]
+        row = row_of(name, new)
         counts[new["region"]][0] += 1
         counts[new["region"]][2 if clashes else 1] += 1
         if clashes:
             rejections.append(row + [marked(" / ".join(clashes))])
         else:
-            on_channel.append(name)
+            on_channel.append((name, new))
             register.append(row)
     tally = [[region] + [str(n) for n in counts[region]] for region in sorted(counts)]
     return dict(register=register, rejections=rejections, tally=tally)
@@ -85,20 +92,47 @@ def ties(size, rng):
     }
 
 
-def check(folder, filings):
+def granted(size, rng):
+    """Holdings that don't clash, over 120 channels, and in no order."""
+    holdings = [
+        (f"granted {i}.json",
+         filing(i // 120 % 22 * 32_000, i // 120 // 22 * 32_000, rng.randrange(6_000),
+                rng.randrange(9_000), list(DISTANCES)[i % 3], i // 3 % 40))
+        for i in range(size)
+    ]
+    rng.shuffle(holdings)
+    return dict(holdings)
+
+
+def save_register(path, holdings):
+    with open(path, "w", newline="", encoding="utf-8-sig") as file:
+        header = ["filing", *filing(0, 0, 0, 0)]
+        csv.writer(file).writerows([header, *(row_of(*holding) for holding in holdings.items())])
+
+
+def check(folder, filings, register=None, ended=None):
     os.mkdir(folder)
     for name, form in filings.items():
         with open(f"{folder}/{name}".encode(), "w") as file:
             json.dump(form, file)
-    expected = plain_audit(filings)
-    admitted, rejected = len(expected["register"]), len(expected["rejections"])
+    standing = {name: old for name, old in (register or {}).items() if name not in ended}
+    expected = plain_audit(filings, standing)
+    admitted, rejected = len(expected["register"]) - len(standing), len(expected["rejections"])
     summary = f"{len(filings)} filings: {admitted} admitted, {rejected} rejected\n"
+
+    options = []
+    if register:
+        save_register("register.csv", register)
+        save_register("ended.csv", ended)
+        options = ["--register", "register.csv", "--surrendered", "ended.csv"]
+        summary += (f"register: {len(register)} before, {len(ended)} surrendered, "
+                    f"{admitted} added, {len(expected['register'])} now\n")
 
     for cores, settings in [("one", {"STET_CORES": "1"}), ("all", {})]:
         out = f"{folder}-{cores}"
         started = time.monotonic()
         printed = subprocess.check_output(
-            [os.environ["PROGRAM"], folder, "--bands", "bands.csv", "--out", out],
+            [os.environ["PROGRAM"], folder, "--bands", "bands.csv", "--out", out, *options],
             env={**os.environ, **settings}, text=True, timeout=60)
         assert printed == summary, f"{out}: printed {printed!r}"
         print(f"{out}: {time.monotonic() - started:.2f} s", flush=True)
@@ -113,3 +147,6 @@ check("quarter", numbered(quarter(20_000, random.Random(1))))
 check("pile", numbered(pile(5_000)))
 check("chain", numbered(chain(5_000)))
 check("ties", ties(1_000, random.Random(2)))
+standing = granted(100_000, random.Random(3))
+check("standing", numbered(quarter(5_000, random.Random(4))), standing,
+      dict(list(standing.items())[::20]))

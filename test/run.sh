@@ -69,6 +69,28 @@ cp in/a.json ties/é.json
 expect_exit 0 "$PROGRAM" ties --bands bands.csv --out tied
 expect_text tied/rejections.csv 'é.json,North'
 
+# A register carries over byte for byte, and its names stay taken, even one that isn't UTF-8.
+mkdir nothing
+expect_exit 0 "$PROGRAM" nothing --bands bands.csv --out carried --register tied/register.csv
+cmp tied/register.csv carried/register.csv
+expect_exit 1 "$PROGRAM" ties --bands bands.csv --out twice --register carried/register.csv
+expect_text err 'has the name of a holding in the register'
+
+# A register or a list of surrenders may fill 64 MiB, and not a byte more.
+cp reports/register.csv full.csv
+head -c $((67108864 - $(wc -c < reports/register.csv))) /dev/zero | tr '\0' '\n' >> full.csv
+expect_exit 0 "$PROGRAM" nothing --bands bands.csv --out emptied --register full.csv \
+  --surrendered full.csv
+expect_text out 'register: 2 before, 2 surrendered, 0 added, 0 now'
+echo >> full.csv
+expect_exit 2 "$PROGRAM" nothing --bands bands.csv --out overfull --register full.csv
+expect_text err "it's too large"
+expect_exit 2 "$PROGRAM" nothing --bands bands.csv --out overfull --register reports/register.csv \
+  --surrendered full.csv
+expect_text err "it's too large"
+[ ! -e overfull ]
+rm full.csv
+
 # What other programs leave in the folder is skipped.
 cp -R in cluttered
 mkdir cluttered/.git
