@@ -9,6 +9,10 @@ pub data Site { easting: Int, northing: Int }
 
 pub data Area { site: Site, radius: Metres }
 
+pub fn Area.west_edge(self) -> i128 { i128(@site.easting) - @radius }
+
+pub fn Area.east_edge(self) -> i128 { i128(@site.easting) + @radius }
+
 // Up to this many metres, a sum of two squares fits in an i128.
 const max_short_reach = 1 << 62
 

@@ -3,6 +3,7 @@ import json
 import ./filings { Bands, Filing }
 import ./formats { Invalid }
 import ./rules { are_in_table, has_no_clash }
+import ./separation { Metres }
 
 // The rows of an earlier register, in their given order. The default is an empty one. Those that
 // are `surrendered` have left `holdings`, and only their names still count.
@@ -55,12 +56,23 @@ pub fn Standing.check(self, bands: Bands) {
       fail Invalid { reason: "{name}: the band {band} isn't in the table of bands" }
     }
 
-    for place, holding in rivals {
-      rival =
-        rivals[..place].first_where(other => other.is_too_close_to(holding, distance)) else continue
-      fail Invalid {
-        reason: "{json.quote(rival.name)} and {json.quote(holding.name)} are too close",
-      }
+    if find_clash(rivals, distance) is some((a, b)) {
+      fail Invalid { reason: "{json.quote(a)} and {json.quote(b)} are too close" }
     }
   }
+}
+
+// Returns the names of two holdings that are too close. Comparing every pair would take over a
+// minute on a busy channel, so it goes from west to east, and only looks as far as each can reach.
+fn find_clash(rivals: [Filing], distance: Metres) -> (Text, Text)? {
+  swept = rivals.sorted_by(holding => holding.area.west_edge())
+  for place, holding in swept {
+    reach = holding.area.east_edge() + distance
+    for other in swept[place + 1..] {
+      if other.area.west_edge() > reach { break }
+      if holding.is_too_close_to(other, distance) { return (holding.name, other.name) }
+    }
+  }
+
+  none
 }

@@ -13,6 +13,15 @@ test "two holdings that are too close are both named" {
     == `"a" and "c" are too close`
 }
 
+test "a wide holding clashes with one that's far to its east or west" {
+  var wide = filing_at("wide", each(-1_000, 1_000), day: 1)
+  wide.area.radius = 980
+  var between = filing_at("between", wide.area.site.easting / 2, day: 1)
+  between.area.site.northing = 5_000
+  problem = problem_with(Standing { holdings: [filing_at("small", 0, day: 1), between, wide] })
+  expect problem.contains(`"wide"`) and problem.contains(`"small"`)
+}
+
 test "a holding whose band isn't in the table is named" {
   var holding = filing_at("a", 0, day: 1)
   holding.channel.band = "LW"
