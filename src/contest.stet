@@ -224,11 +224,19 @@ fn Contest.clashes_of(self, place: Size) -> List<Text> {
   var names = @standing
     .filter(holding => holding.is_too_close_to(@filings[place], @distance))
     .map(holding => copy holding.name)
+  spec standing = names_too_close(@standing, @filings[place], @distance)
+  prove names == standing
   for earlier in 0..place {
     invariant names.is_empty()
       == (is_clear_of(@standing, @filings[place], @distance)
         and every done in 0..earlier { not blocks(self, done, place) })
     invariant names == blocking_names(self, place, earlier)
+    invariant every name in names {
+      standing.has(name)
+        or any done in 0..earlier { blocks(self, done, place) and @filings[done].name == name }
+    }
+
+    invariant every name in standing { names.has(name) }
 
     if @is_admitted[earlier] and @filings[earlier].is_too_close_to(@filings[place], @distance) {
       names.push(@filings[earlier].name)

@@ -37,6 +37,9 @@ pub fn parse_register(text: Str) -> List<Filing> {
 
   var holdings = List<Filing>(), names = Set<Text>()
   while next_row(edit reader) {
+    invariant holdings.all_distinct(holding => holding.name)
+    invariant every holding in holdings { names.has(holding.name) }
+
     holding = read_holding(reader)
     add_once(edit names, holding.name, reader.line)
     holdings.push(holding)

@@ -1,9 +1,11 @@
 // The holdings that an audit starts from.
 import json
-import ./filings { Bands, Filing }
+import ./filings { Bands, Channel, Filing, too_close }
 import ./formats { Invalid }
-import ./rules { are_in_table, has_no_clash }
+import ./rules { are_in_table, clash, distance_for, has_no_clash, holdings_on }
 import ./separation { Metres }
+
+part proofs/standing
 
 // The rows of an earlier register, in their given order. The default is an empty one. Those that
 // are `surrendered` have left `holdings`, and only their names still count.
@@ -50,7 +52,17 @@ fn names_of(holdings: [Filing]) -> Set<Text> { Set.of(holdings.map(holding => co
 pub fn Standing.check(self, bands: Bands) {
   claim succeeds == (are_in_table(@holdings, bands) and has_no_clash(@holdings, bands))
 
-  for channel, rivals in @holdings.group_by(holding => copy holding.channel) {
+  proof channels_are_separate(@holdings, bands)
+  by_channel = @holdings.group_by(holding => copy holding.channel)
+  for channel, rivals in by_channel {
+    invariant every other: Channel {
+      _rest.has(other)
+        or not by_channel.has(other)
+        or (bands.distances.has(other.band)
+          and are_apart(holdings_on(@holdings, other), distance_for(bands, other)))
+    }
+
+    prove identical(rivals, holdings_on(@holdings, channel))
     distance = bands.distances.get(channel.band) else {
       (name, band) = (json.quote(rivals[0].name), json.quote(channel.band))
       fail Invalid { reason: "{name}: the band {band} isn't in the table of bands" }
@@ -65,10 +77,27 @@ pub fn Standing.check(self, bands: Bands) {
 // Returns the names of two holdings that are too close. Comparing every pair would take over a
 // minute on a busy channel, so it goes from west to east, and only looks as far as each can reach.
 fn find_clash(rivals: [Filing], distance: Metres) -> (Text, Text)? {
+  claim (result is none) == are_apart(rivals, distance)
+
   swept = rivals.sorted_by(holding => holding.area.west_edge())
+  proof permutation_all_pairs(rivals, swept, (a, b) => not too_close(a, b, distance))
+  prove are_apart(rivals, distance) == are_apart(swept, distance)
   for place, holding in swept {
+    invariant every done in 0..place {
+      every later in done + 1..swept.size { not too_close(swept[done], swept[later], distance) }
+    }
+
     reach = holding.area.east_edge() + distance
-    for other in swept[place + 1..] {
+    prove every other in swept {
+      if other.area.west_edge() > reach { not too_close(holding, other, distance) }
+    } by {
+      out_of_reach(holding, other, distance)
+    }
+
+    for later in place + 1..swept.size {
+      invariant every done in place + 1..later { not too_close(holding, swept[done], distance) }
+
+      other = swept[later]
       if other.area.west_edge() > reach { break }
       if holding.is_too_close_to(other, distance) { return (holding.name, other.name) }
     }
