@@ -186,7 +186,7 @@ pub proof fn arrival_order_is_ignored(a: Contest, b: Contest) {
   same_standing(a, b, a.filings.size)
 }
 
-proof fn only_one_order(a: [Filing], b: [Filing]) {
+pub proof fn only_one_order(a: [Filing], b: [Filing]) {
   require is_permutation(a, b), in_date_order(a), in_date_order(b)
   require every i in 0..a.size {
     every j in 0..i { a[i].name_bytes != a[j].name_bytes }
