@@ -31,6 +31,11 @@ pub fn audit_folder(
     every decision in result { not standing.lists(decision.filing.name) }
   }
 
+  // No filing from outside the quarter gets to win a clash.
+  claim before admissions.submit(sent) {
+    if quarter is some(audited) { is_in_quarter(sent.filed, audited) }
+  }
+
   // Each entry in the folder is decided once, unless it's hidden, and nothing else is.
   claim if succeeds {
     any io.list_names(path) returned listed {
@@ -97,11 +102,6 @@ fn shuffled(take names: List<Text>) -> List<Text> {
 fn audit_entry(folder: Path, name: Str, bands: Bands, quarter: Quarter?) -> BadFiling? {
   // What's submitted is this entry's filing, just as it was parsed.
   claim before admissions.submit(sent) { sent.name == name and formats.parse_filing returned sent }
-
-  // A filing from outside the quarter never gets to win a clash.
-  claim before admissions.submit(sent) {
-    if quarter is some(audited) { is_in_quarter(sent.filed, audited) }
-  }
 
   // An entry that holds a filing is submitted or reported, whatever its name.
   claim if succeeds and result is none {

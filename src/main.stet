@@ -55,6 +55,17 @@ claim before save_reports(_, standing, decisions) {
     }
 }
 
+// The standing holdings are those of the register that was read, less just the surrendered ones.
+claim before save_reports(_, standing, _) {
+  standing.holdings.all_distinct(holding => holding.name)
+    and every registers.parse_register(_) returned register {
+      (registers.parse_surrenders never called and standing.holdings == register)
+        or any registers.parse_surrenders(_) returned ended {
+          standing.holdings == register.filter(holding => not ended.has(holding.name))
+        }
+    }
+}
+
 // No file can use up memory by its size alone. These are the only ways that one is read.
 claim before io.read(_, max_bytes) { 0 <= max_bytes <= formats.max_file_bytes }
 claim before io.read_text(_, max_bytes) { 0 <= max_bytes <= formats.max_file_bytes }
@@ -87,18 +98,24 @@ fn run(options: Options) {
   // The counts are printed only once the reports are saved, and are of the same decisions.
   claim before io.write_stdout(lines) {
     any save_reports(_, standing, decisions) returned _ {
-      lines
-        == reports.summary(decisions)
-          + "\n"
-          + if options.register is none {
-            ""
-          } else {
-            reports.register_summary(standing, decisions) + "\n"
-          }
+      first = reports.summary(decisions) + "\n"
+      second = reports.register_summary(standing, decisions) + "\n"
+      lines == if options.register is none { first } else { first + second }
     }
   }
 
   claim if succeeds { save_reports returned _ and io.write_stdout called }
+
+  // No option is ignored.
+  claim before audit.audit_folder(_, _, standing, quarter) {
+    quarter == options.quarter
+      and (if options.register is none {
+        standing == Standing {}
+      } else {
+        registers.parse_register returned _
+      })
+      and (options.surrendered is none or registers.parse_surrenders returned _)
+  }
 
   (filings, out) = (options.filings.path(), options.out.path())
   check_destination(out, filings)

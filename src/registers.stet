@@ -89,6 +89,13 @@ fn next_row(edit reader: csv.Reader) -> Bool {
 }
 
 fn read_holding(reader: csv.Reader) -> Filing {
+  // The holding is written as the cells that it was read from, and no ' in them is lost.
+  claim if succeeds {
+    every column, cell in reports.row_for(result) {
+      reader.row[column] == cell or reader.row[column] == sheets.guarded(cell)
+    }
+  }
+
   row = reader.decode<Row>(csv.RecordOptions { unescape_formulas: true }) catch e {
     fail Invalid { reason: "{e}" }
   }

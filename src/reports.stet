@@ -90,6 +90,11 @@ pub fn summary(decisions: [Decision]) -> Text {
 
 // The second line, for an audit that was given a register.
 pub fn register_summary(standing: Standing, decisions: [Decision]) -> Text {
+  claim result
+    == "register: {(standing.holdings + standing.surrendered).size} before, "
+      + "{standing.surrendered.size} surrendered, {admitted_in(decisions).size} added, "
+      + "{register_rows(standing.holdings, decisions).size - 1} now"
+
   (kept, ended) = (standing.holdings.size, standing.surrendered.size)
   added = tallies.count(decisions).admitted
   "register: {kept + ended} before, {ended} surrendered, {added} added, {kept + added} now"
