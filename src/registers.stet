@@ -32,20 +32,43 @@ data Row is csv.Csv {
 pub fn parse_register(text: Str) -> List<Filing> {
   claim if succeeds { result.all_distinct(holding => holding.name) }
 
+  // Each row after the header is one holding, in order.
+  spec rows = csv.table_of(csv.without_bom(text, true), ',')
+  claim if succeeds {
+    rows.size == result.size + 1
+      and every place, holding in result { is_read_from(holding, rows[place + 1]) }
+  }
+
   var reader = csv.named_reader(text, ',', filing_columns.size) catch _ { fail wrong_header() }
   if reader.names != filing_columns { fail wrong_header() }
 
+  proof csv.table_splits_at_first_record(reader.names, csv.without_bom(text, true), ',')
   var holdings = List<Filing>(), names = Set<Text>()
   while next_row(edit reader) {
     invariant holdings.all_distinct(holding => holding.name)
     invariant every holding in holdings { names.has(holding.name) }
+    invariant reader.separator_byte() == ','
+      and not reader.is_exact()
+      and reader.names == filing_columns
+    invariant holdings.size < rows.size
+    invariant csv.table_of(reader.remaining(), ',') == rows[holdings.size + 1..]
+    invariant every place, holding in holdings { is_read_from(holding, rows[place + 1]) }
 
+    prove csv.has_same_cells([reader.row], [rows[holdings.size + 1]])
     holding = read_holding(reader)
+    prove is_read_from(holding, rows[holdings.size + 1])
     add_once(edit names, holding.name, reader.line)
     holdings.push(holding)
   }
 
   holdings
+}
+
+// The holding's row in a report has these cells, once their guards are taken off or as they are.
+spec fn is_read_from(holding: Filing, cells: [List<u8>]) -> Bool {
+  cells.size == filing_columns.size and every column, cell in reports.row_for(holding) {
+    cells[column] == cell or csv.reads_back_as(cells[column], cell, true)
+  }
 }
 
 // Returns the names in the column `filing`.
@@ -93,6 +116,12 @@ fn read_holding(reader: csv.Reader) -> Filing {
   claim if succeeds {
     every column, cell in reports.row_for(result) {
       reader.row[column] == cell or reader.row[column] == sheets.guarded(cell)
+    }
+  }
+
+  claim if succeeds {
+    every column, cell in reports.row_for(result) {
+      reader.row[column] == cell or csv.reads_back_as(reader.row[column], cell, true)
     }
   }
 

@@ -37,8 +37,12 @@ pub fn Sheet.into_text(take self) -> Text {
 
 // Returns `cell` with each ' that a sheet would put in it.
 pub fn guarded(cell: Str) -> Text {
+  claim csv.reads_back_as(result, cell, true)
+
   var sheet = Sheet.new()
   sheet.add([cell])
-  rows = csv.rows(sheet.into_text(), ',') catch _ { panic("a sheet reads back") }
+  text = sheet.into_text()
+  proof csv.written_table_reads_back(text, [[cell]], ',', true)
+  rows = csv.rows(text, ',') catch _ { panic("a sheet reads back") }
   rows[0][0]
 }
