@@ -50,10 +50,6 @@ pub proof fn rejections_name_the_new_register(
   }
 
   guarantees.rejections_name_their_holdings(decisions, standing, bands, loser)
-  prove every holding in standing { new_register(standing, decisions).has(holding) }
-  prove every winner in decisions {
-    if winner.is_admitted() { new_register(standing, decisions).has(winner.filing) }
-  }
 }
 
 // Rule 7. A standing holding keeps its place, and no other row has its name.
@@ -87,7 +83,6 @@ pub proof fn quarters_add_up(
   guarantees.whole_register_is_that_of_date_order(first, standing, bands)
   guarantees.whole_register_is_that_of_date_order(second, new_register(standing, first), bands)
   guarantees.whole_register_is_that_of_date_order(pooled, standing, bands)
-  prove in_date_order(filings_of(first) + filings_of(second))
   guarantees.only_one_order(filings_of(pooled), filings_of(first) + filings_of(second))
   admitting_in_two_parts(standing, filings_of(first), filings_of(second), bands)
 }
@@ -103,9 +98,5 @@ proof fn admitting_in_two_parts(
 
   if second.size > 0 {
     admitting_in_two_parts(standing, first, second[..second.size - 1], bands)
-    prove identical(
-      (first + second)[..first.size + second.size - 1],
-      first + second[..second.size - 1],
-    )
   }
 }

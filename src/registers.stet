@@ -45,16 +45,10 @@ pub fn parse_register(text: Str) -> List<Filing> {
   proof csv.table_splits_at_first_record(reader.names, csv.without_bom(text, true), ',')
   var holdings = List<Filing>(), names = Set<Text>()
   while next_row(edit reader) {
-    invariant holdings.all_distinct(holding => holding.name)
     invariant every holding in holdings { names.has(holding.name) }
-    invariant reader.separator_byte() == ','
-      and not reader.is_exact()
-      and reader.names == filing_columns
-    invariant holdings.size < rows.size
     invariant csv.table_of(reader.remaining(), ',') == rows[holdings.size + 1..]
     invariant every place, holding in holdings { is_read_from(holding, rows[place + 1]) }
 
-    prove csv.has_same_cells([reader.row], [rows[holdings.size + 1]])
     holding = read_holding(reader)
     prove is_read_from(holding, rows[holdings.size + 1])
     add_once(edit names, holding.name, reader.line)

@@ -80,8 +80,9 @@ fn find_clash(rivals: [Filing], distance: Metres) -> (Text, Text)? {
   claim (result is none) == are_apart(rivals, distance)
 
   swept = rivals.sorted_by(holding => holding.area.west_edge())
+
+  // Sorting changes no pair.
   proof permutation_all_pairs(rivals, swept, (a, b) => not too_close(a, b, distance))
-  prove are_apart(rivals, distance) == are_apart(swept, distance)
   for place, holding in swept {
     invariant every done in 0..place {
       every later in done + 1..swept.size { not too_close(swept[done], swept[later], distance) }
@@ -90,8 +91,6 @@ fn find_clash(rivals: [Filing], distance: Metres) -> (Text, Text)? {
     reach = holding.area.east_edge() + distance
     prove every other in swept {
       if other.area.west_edge() > reach { not too_close(holding, other, distance) }
-    } by {
-      out_of_reach(holding, other, distance)
     }
 
     for later in place + 1..swept.size {

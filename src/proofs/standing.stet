@@ -7,10 +7,6 @@ spec fn are_apart(holdings: [Filing], distance: Int) -> Bool {
   }
 }
 
-proof fn out_of_reach(a: Filing, b: Filing, distance: Metres) {
-  claim if b.area.west_edge() > a.area.east_edge() + distance { not too_close(a, b, distance) }
-}
-
 proof fn channels_are_separate(holdings: [Filing], bands: Bands) {
   claim has_no_clash(holdings, bands) == every channel: Channel {
     are_apart(holdings_on(holdings, channel), distance_for(bands, channel))
@@ -40,16 +36,10 @@ proof fn one_channel(holdings: [Filing], channel: Channel, bands: Bands) {
     (earlier, distance) = (holdings[..holdings.size - 1], distance_for(bands, channel))
     one_channel(earlier, channel, bands)
     rivals = holdings_on(earlier, channel)
-    prove has_no_clash_on(holdings, channel, bands)
-      == (has_no_clash_on(earlier, channel, bands)
-        and (last.channel != channel or every other in earlier { not clash(other, last, bands) }))
     if last.channel == channel {
-      prove identical(holdings_on(holdings, channel), rivals + [last])
       one_more(rivals, last, distance)
       prove (every other in earlier { not clash(other, last, bands) })
         == every other in rivals { not too_close(other, last, distance) }
-    } else {
-      prove identical(holdings_on(holdings, channel), rivals)
     }
   }
 }
@@ -58,7 +48,4 @@ proof fn one_more(rivals: [Filing], last: Filing, distance: Int) {
   claim are_apart(rivals + [last], distance)
     == (are_apart(rivals, distance)
       and every other in rivals { not too_close(other, last, distance) })
-
-  all = rivals + [last]
-  prove all[rivals.size] == last and every i in 0..rivals.size { all[i] == rivals[i] }
 }
