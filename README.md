@@ -1,6 +1,6 @@
 # Nationwide Filing Audit
 
-Audits a folder of radio licence filings. Two holdings may share a channel only if the gap between their service areas exceeds the band's coordination distance, and in a clash the earlier filing wins. A worker on each core reads and checks filings, and one task owns the index of holdings.
+Audits a folder of radio licence filings. Two holdings may share a channel only if the gap between their service areas exceeds the band's coordination distance, and in a clash the earlier filing wins, unless the other is already in the register. A worker on each core reads and checks filings, and one task owns the index of holdings.
 
     stet build
     tmp/main example/filings --bands example/bands.csv --out tmp/reports
@@ -15,41 +15,63 @@ Each filing is one JSON file, and is known by its file name. Lengths are whole m
 
 `--bands` is a CSV file with the columns `band` and `coordination_distance`. The distances in example/ are made up.
 
+Three options tie an audit to its quarter, and to the audits before it:
+
+    tmp/main q1 --bands bands.csv --out r1 --register r4/register.csv --surrendered ended.csv --quarter 2027-Q1
+
+- `--register FILE` is an earlier audit's register.csv. Its rows are the standing holdings, which beat every filing, even one dated earlier. A filing with the name of any row is a bad filing. The register is refused if its header isn't a register's, a name is empty or repeated, a row has a value that a filing couldn't have, or two holdings are too close by this audit's table.
+- `--surrendered FILE` needs `--register`. It's a CSV file whose column `filing` names the licences that have ended, as the register spells them. They leave before anything is decided, and aren't checked against the table or for clashes. Other columns are ignored. A name that isn't in the register, or is listed twice, is refused.
+- `--quarter 2027-Q1` makes any filing that's dated outside that calendar quarter a bad filing.
+
+Both files may have a byte-order mark or CRLF line endings, and may be up to 64 MiB.
+
 ## Output
 | File | One row for each |
 |-|-|
-| register.csv | admitted filing, in date order |
-| rejections.csv | rejected filing, in date order. `clashes_with` names the earlier holdings in its way, with ` / ` between them |
-| tally.csv | region, with how many filings were admitted and rejected |
+| register.csv | standing holding that isn't surrendered, in the given order, and then each admitted filing, in date order |
+| rejections.csv | rejected filing, in date order. `clashes_with` names the standing and earlier holdings in its way, in the new register's order, with ` / ` between them |
+| tally.csv | region, with how many of this folder's filings were admitted and rejected |
 
-The exit code is 0 once the reports are saved. It's 1 if any filing can't be used, 2 for a wrong option, folder or table of bands, and 3 if the reports can't be saved. After a 1, every bad filing has been listed, and nothing is written.
+With `--register`, a second line is printed, such as `register: 5 before, 1 surrendered, 2 added, 6 now`.
+
+The exit code is 0 once the reports are saved. It's 1 if any filing can't be used, 2 for a wrong option, folder, table of bands, register or list of surrenders, which come first, and 3 if the reports can't be saved. After a 1, every bad filing has been listed, and nothing is written.
 
 On four cores, 20,000 filings over 60 channels take under a second. The time grows at least with the square of the filings on one channel, and 50,000 on a single channel take about half a minute. Memory grows with the names in `clashes_with`: if 5,000 filings each clash with the same 5,000 holdings, the rejections take 350 MB and the audit 2 GB. If memory runs out, the exit code is 102.
 
+A register of 100,000 holdings over 120 channels adds under a second, and one of 64 MiB adds about 7 seconds and 750 MB. Each filing is compared with every standing holding on its channel. Checking the register compares each holding with those on its channel that lie north or south of it, so it's slow only if tens of thousands of them line up that way.
+
 ## What's proved
-The proofs about decisions start from the filings that reach the index and the table of bands as it was read. They end at the text that's handed over to be saved or printed, and they rely on the claims of Stet's libraries. They don't say that an audit succeeds.
+The proofs about decisions start from the filings that reach the index and the table of bands and the surrendered names as they were read, and from the register's text. They end at the text that's handed over to be saved or printed, and they rely on the claims of Stet's libraries. They don't say that an audit succeeds.
 
 Reading (src/main.stet and src/audit.stet):
 - No file is read without a limit on its size. That the limit is 64 MiB is only tested.
 - A worker submits only the filing that it parsed, unchanged. If an entry parses as a filing, the worker submits it or reports it as bad, whatever its name.
+- No filing that's dated outside the quarter is submitted, and no decision is saved for a filing that has the name of a holding in the register, even a surrendered one.
 
-The decisions that are saved (src/rules.stet and src/guarantees.stet):
+The standing holdings (src/registers.stet, src/standing.stet and src/main.stet):
+- If a register is accepted, each row after its header is one holding, in order and with a name of its own. The holding is written again as the same cells, apart from any `'` that keeps one from running as a formula.
+- The audit starts from exactly those holdings, less the surrendered ones, each of which has to be in the register.
+- They pass the check against the table exactly if each band is in it and no two are too close.
+
+The decisions that are saved (src/rules.stet, src/guarantees.stet and src/new_register.stet):
 - The separation test is exactly the spec's inequality, for all 64-bit inputs. It's always given the table's distance for the band.
-- No two admitted filings on a channel are too close.
-- The decisions are in date order, and the register is what admitting the filings one by one in that order would give. The same filings always give the same decisions, whatever order they arrive in.
-- A rejection names exactly the earlier admitted holdings that it clashes with, earliest first, and there's at least one.
+- No two holdings on a channel in the new register, standing or new, are too close.
+- Each standing holding that isn't surrendered is in the new register once, unchanged and in its given order.
+- The decisions are in date order, and the register is what admitting the filings one by one in that order, on top of the standing holdings, would give. The same filings always give the same decisions, whatever order they arrive in.
+- A rejection names exactly the standing and earlier admitted holdings that it clashes with, in the new register's order, and there's at least one.
+- If one audit's filings are all dated after another's, and it starts from the other's holdings with the same table, it ends with the holdings that one audit of both would give.
 
 The reports (src/reports.stet, src/tallies.stet and src/main.stet):
-- Each decision is one row of either the register or the rejections, and they have no other rows but their headers. The CSV reads back as those rows, whatever text is in them, apart from the `'` that keeps a cell from running as a formula. No cell can run as one.
-- The tally lists each region that has a filing once, in order, with the number of its rows in each of the other two reports. The regions add up to the whole.
+- Each decision is one row of either the register or the rejections, and they have no other rows but their headers and the standing holdings. The CSV reads back as those rows, whatever text is in them, apart from the `'` that keeps a cell from running as a formula. No cell can run as one.
+- The tally lists each region that has a filing once, in order, with the number of its filings that were admitted and rejected. The regions add up to the whole.
 - The printed counts are those of the same rows, and are printed only once the save has succeeded.
 - Reports are only saved from an audit that succeeded, and nothing but that save changes a file. A save that succeeds was given all three, each under its own name, and it's never given leave to replace a folder.
 - Once the command line is accepted, main returns 0 exactly if the save succeeded.
 
 The index, after every submission (src/contest.stet and src/occupancy.stet):
-- No two holdings on a channel are too close, and each channel's holdings are those that date order would give.
+- No admitted filing is too close to another holding on its channel, and each channel's holdings are those that date order would give.
 - It keeps each filing that's submitted to it, and gives one decision for each.
-- It answers "admitted for now" exactly if no earlier holding on the channel is too close, which is also exactly if the filing now holds the channel.
+- It answers "admitted for now" exactly if no standing or earlier holding on the channel is too close, which is also exactly if the filing now holds the channel.
 
 ## What's checked on every run
 If one of these fails, which would take a bug, the audit panics before it saves anything.
@@ -58,9 +80,11 @@ If one of these fails, which would take a bug, the audit panics before it saves 
 
 ## What's only tested
 - Reading the table and each filing's fields, and taking the bytes that settle a tie from the file's name. The ties include names that differ in case, aren't ASCII or aren't UTF-8.
+- Reading `--quarter` and the list of surrenders, and that each option's own file is the one that's read.
+- That a register which an audit wrote is accepted by the next, with each `'` as it was, and which other registers are refused as malformed.
 - That hidden entries are looked at too, and which of them are skipped.
 - That each submitted filing reaches the index unchanged, and that an audit of good filings succeeds. Simulations vary the order of tasks and fail the disk. They check that no holdings clash at any step, and that concurrent calls get the answers of some sequential order.
 - The wording of the headers, and that each is above the right column.
-- That the reports' text reaches the folder that `--out` names. Whole audits of up to 20,000 filings are compared with a plain, sequential one.
+- That the reports' text reaches the folder that `--out` names. Whole audits of up to 20,000 filings, or 100,000 standing holdings, are compared with a plain, sequential one.
 - That the three reports appear together or not at all, through a kill, a power cut, a full disk or a second run, and replace nothing.
 - Which exit code each failure gets, and the messages.
