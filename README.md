@@ -34,7 +34,7 @@ Both files may have a byte-order mark or CRLF line endings, and may be up to 64 
 
 With `--register`, a second line is printed, such as `register: 5 before, 1 surrendered, 2 added, 6 now`.
 
-The exit code is 0 once the reports are saved. It's 1 if any filing can't be used, 2 for a wrong option, folder, table of bands, register or list of surrenders, which come first, and 3 if the reports can't be saved. After a 1, every bad filing has been listed, and nothing is written.
+The exit code is 0 once the reports are saved. It's 1 if any filing can't be used, 2 for a wrong option, folder, table of bands, register or list of surrenders, and 3 if the reports can't be saved. A 2 comes ahead of any bad filing. After a 1, every bad filing has been listed. After either, nothing is written.
 
 On four cores, 20,000 filings over 60 channels take under a second. The time grows at least with the square of the filings on one channel, and 50,000 on a single channel take about half a minute. Memory grows with the names in `clashes_with`: if 5,000 filings each clash with the same 5,000 holdings, the rejections take 350 MB and the audit 2 GB. If memory runs out, the exit code is 102.
 

@@ -59,9 +59,11 @@ claim before save_reports(_, standing, decisions) {
 claim before save_reports(_, standing, _) {
   standing.holdings.all_distinct(holding => holding.name)
     and every registers.parse_register(_) returned register {
-      (registers.parse_surrenders never called and standing.holdings == register)
+      (registers.parse_surrenders never called and standing == Standing { holdings: register })
         or any registers.parse_surrenders(_) returned ended {
           standing.holdings == register.filter(holding => not ended.has(holding.name))
+            and standing.surrendered == register.filter(holding => ended.has(holding.name))
+            and every name in ended { standing.lists(name) }
         }
     }
 }
