@@ -1,8 +1,7 @@
 # Notes
 
 ## Open questions about the spec
-- **What becomes of a register that was edited by hand, or saved by a spreadsheet?** The ticket wants every cell carried over exactly. So today a cell that would come out differently is refused: a number such as `007`, `+7` or `7.0`, or a `'` that looks like a guard but guards nothing, as in `'007`. The one exception is a formula that has lost its `'`, which gets it back, since no cell of a report may run.
-- **What happens once the register outgrows 64 MiB,** at about a million holdings? Today it's still written, since no holding may be dropped, but the next audit refuses it.
+- **What if two registers have the same name, or holdings that are too close to each other?** The ticket only has each register checked by itself, and wants every row in the new one. That would break rule 2 or 7, and the next audit would refuse the result. So today the audit is refused with exit code 2, and names both files. Surrendering either holding settles a clash. A repeated name is refused even if the rows are identical or it's surrendered, since one surrender could otherwise end two offices' licences.
 
 ## Rules that must always hold
 1. Two areas count as far enough apart exactly when the squared distance between their sites exceeds the square of the two radii plus the coordination distance.
@@ -11,8 +10,9 @@
 4. Every filing appears exactly once, either admitted or rejected.
 5. Every rejection names a holding, and names only holdings in the new register that clash with it, and that are standing or were filed before it.
 6. The register, the rejections and the tally appear together or not at all, and never replace anyone's files.
-7. Every standing holding that isn't surrendered is in the new register exactly once, unchanged, whatever is filed.
+7. Every row of every register that's given is in the new register exactly once and unchanged, whatever is filed, unless it's surrendered.
 8. Auditing successive quarters, with one table and no surrenders, ends in the same register as one audit of all their filings.
+9. A register that an audit wrote gives the same reports when it's cut into parts, each with the header, that are given in order.
 
 ## Other rules
 - If two clashing filings have the same date, the file name that sorts first, byte by byte, wins.
@@ -34,5 +34,7 @@
 - Every count is printed in plain digits, including that of the bad filings.
 - `--quarter` needs a capital Q. Without it any date is accepted, and with it a standing holding may still have any date.
 - A register's row can't have a name that no filing could: one that begins with a dot, or has a slash or a NUL. A surrendered holding's row has to be well formed too.
-- Only the first fault in a register or a list of surrenders is reported. Blank lines in them are skipped, and every other row needs as many cells as the header.
-- A name is only taken while it's in the register that's given. So a rejected filing's name can be used again in the next audit, and a surrendered holding's in the audit after the one that it left in.
+- A register's cell that wouldn't carry over exactly is refused: a number such as `007`, `+7` or `7.0`, or a `'` that guards nothing, as in `'007`. A formula that has lost its `'` is accepted, and gets it back.
+- A message about a register or a list of surrenders begins with the option and the file, as in `--register north.csv:`, or `--register north.csv and south.csv:` if the fault lies between two. One about a bad filing names only the filing.
+- Only the first fault in the registers and the lists of surrenders is reported. Blank lines in them are skipped, and every other row needs as many cells as the header.
+- A name is only taken while it's in a register that's given. So a rejected filing's name can be used again in the next audit, and a surrendered holding's in the audit after the one that it left in.
