@@ -149,36 +149,42 @@ fn check_destination(out: Path, filings: Path) {
 }
 
 fn read_bands(path: Path) -> Bands {
-  formats.parse_bands(read_input(path)) catch Invalid(e) { fail refused("--bands", e) }
+  text = io.read_text(path, formats.max_file_bytes) catch e {
+    fail Failure { exit: :cannot_audit, message: "{e}" }
+  }
+
+  formats.parse_bands(text) catch e {
+    fail Failure { exit: :cannot_audit, message: "--bands: {e.reason}" }
+  }
 }
 
 fn read_standing(options: Options, bands: Bands) -> Standing {
   file = options.register else return Standing {}
-  register = registers.parse_register(read_input(file.path())) catch Invalid(e) {
-    fail refused("--register", e)
+  register = registers.parse_register(read_input(file)) catch e {
+    fail refused("--register", file.text(), e.reason)
   }
 
-  standing = Standing.of(register, read_surrenders(options)) catch Invalid(e) {
-    fail refused("--surrendered", e)
+  standing = if options.surrendered is some(list) {
+    Standing.of(register, registers.parse_surrenders(read_input(list))) catch e {
+      fail refused("--surrendered", list.text(), e.reason)
+    }
+  } else {
+    Standing { holdings: register }
   }
 
-  standing.check(bands) catch e { fail refused("--register", e) }
+  standing.check(bands) catch e { fail refused("--register", file.text(), e.reason) }
   standing
 }
 
-fn read_surrenders(options: Options) -> Set<Text> {
-  file = options.surrendered else return Set()
-  registers.parse_surrenders(read_input(file.path()))
-}
-
-fn read_input(path: Path) -> Text {
-  io.read_text(path, formats.max_file_bytes) catch e {
-    fail Failure { exit: :cannot_audit, message: "{e}" }
+// An io.Error tidies and escapes its path, so the caller names the file as it was given.
+fn read_input(file: cli.File) -> Text {
+  io.read_text(file.path(), formats.max_file_bytes) catch e {
+    fail Invalid { reason: "{e.reason}" }
   }
 }
 
-fn refused(option: Str, invalid: Invalid) -> Failure {
-  Failure { exit: :cannot_audit, message: "{option}: {invalid.reason}" }
+fn refused(option: Str, files: Str, reason: Str) -> Failure {
+  Failure { exit: :cannot_audit, message: "{option} {files}: {reason}" }
 }
 
 fn decide(filings: Path, bands: Bands, standing: Standing, quarter: Quarter?) -> List<Decision> {

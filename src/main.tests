@@ -188,13 +188,13 @@ test "a register that can't be used is reported ahead of any bad filing" with sc
   with_tool(() => {
     write_file("in/d.json", "")
     expect run_command("{command} --register old.csv")
-      == refusal(2, [`"old.csv": no such file or folder`])
+      == refusal(2, [`--register old.csv: no such file or folder`])
     write_file("old.csv", "{header},clashes_with\n")
     expect run_command("{command} --register old.csv")
-      == refusal(2, ["--register: the header must be {header}, on line 1"])
+      == refusal(2, ["--register old.csv: the header must be {header}, on line 1"])
     write_file("old.csv", "{header}\nx,N,UHF,1,0,0,0,2026-10-01\ny,N,UHF,1,10,0,0,2026-10-01\n")
     expect run_command("{command} --register old.csv")
-      == refusal(2, [`--register: "x" and "y" are too close`])
+      == refusal(2, [`--register old.csv: "x" and "y" are too close`])
     expect read_file("out/register.csv") is none
   })
 }
@@ -268,13 +268,14 @@ test "surrenders that can't be used are reported ahead of any bad filing" with s
   with_tool(() => {
     write_file("in/d.json", "")
     write_file("old.csv", "{header}\nx,North,UHF,1,0,0,10,2026-10-01\n")
-    expect run_command(surrendering) == refusal(2, [`"ended.csv": no such file or folder`])
+    expect run_command(surrendering)
+      == refusal(2, [`--surrendered ended.csv: no such file or folder`])
     write_file("ended.csv", "filing\nx\nx\n")
     expect run_command(surrendering)
-      == refusal(2, [`--surrendered: "x" is listed twice, on line 3`])
+      == refusal(2, [`--surrendered ended.csv: "x" is listed twice, on line 3`])
     write_file("ended.csv", "filing\nx\na.json\n")
     expect run_command(surrendering)
-      == refusal(2, [`--surrendered: "a.json" isn't in the register`])
+      == refusal(2, [`--surrendered ended.csv: "a.json" isn't in the register`])
 
     alone = run_command("{command} --surrendered ended.csv")
     expect alone.exit_code == 2 and alone.stderr.contains("--surrendered needs --register")
@@ -376,12 +377,12 @@ test "a clashing register is refused, and so are the rejections in its place" wi
     submit_form("in/colne.json", "East", 0, 0, "2026-10-03", band: each("LW", "FM"))
     write_file("register.csv", clashing_register)
     expect run_command("{command} --register register.csv")
-      == refusal(2, [`--register: "ashby.json" and "brack.json" are too close`])
+      == refusal(2, [`--register register.csv: "ashby.json" and "brack.json" are too close`])
 
     row = "brack.json,Midlands,FM,7,440000,300000,15000,2026-08-15,ashby.json"
     write_file("rejections.csv", "{header},clashes_with\n{row}\n")
     expect run_command("{command} --register rejections.csv")
-      == refusal(2, ["--register: the header must be {header}, on line 1"])
+      == refusal(2, ["--register rejections.csv: the header must be {header}, on line 1"])
   })
 }
 

@@ -91,6 +91,15 @@ expect_text err "it's too large"
 [ ! -e overfull ]
 rm full.csv
 
+# A message names the file as it was given.
+odd="$PWD/./l'été \"2026\".csv"
+expect_exit 2 "$PROGRAM" nothing --bands bands.csv --out unnamed --register "$odd"
+expect_text err "--register $odd: no such file or folder"
+echo name > "$odd"
+expect_exit 2 "$PROGRAM" nothing --bands bands.csv --out unnamed --register reports/register.csv \
+  --surrendered "$odd"
+expect_text err "--surrendered $odd: there's no column named filing"
+
 # What other programs leave in the folder is skipped.
 cp -R in cluttered
 mkdir cluttered/.git
