@@ -1,5 +1,5 @@
 // filing-audit FILINGS --bands FILE --out FOLDER
-//   [--register FILE [--surrendered FILE]] [--quarter YYYY-QN]
+//   [--register FILE]... [--surrendered FILE] [--quarter YYYY-QN]
 import cli
 import file_trees
 import io
@@ -7,29 +7,30 @@ import json
 import system
 import ./audit { BadFilings }
 import ./contest { Decision }
-import ./filings { Bands }
+import ./filings { Bands, Filing }
 import ./formats { Invalid }
 import ./quarters { Quarter }
 import ./registers
 import ./reports
 import ./rules { has_distinct_names, has_no_clash, is_right }
-import ./standing { Standing }
+import ./sources { Sources }
+import ./standing { BadHoldings, Standing }
 
 // Audits a folder of licence filings, and writes the register, the rejections and a tally.
 data Options {
-  filings: cli.File,       // the folder of filings, one JSON file each
-  bands: cli.File,         // a CSV file with the columns band and coordination_distance
-  out: cli.File,           // a new folder for the reports
-  register: cli.File?,     // an earlier audit's register.csv, whose holdings beat every filing
-  surrendered: cli.File?,  // a CSV file whose column filing names the holdings that have ended
-  quarter: Quarter?,       // refuse filings that are dated outside this quarter, such as 2026-Q4
-} where surrendered is none or register is not none, "--surrendered needs --register"
+  filings: cli.File,          // the folder of filings, one JSON file each
+  bands: cli.File,            // a CSV file with the columns band and coordination_distance
+  out: cli.File,              // a new folder for the reports
+  registers: List<cli.File>,  // an earlier audit's register.csv, whose holdings beat every filing
+  surrendered: cli.File?,     // a CSV file whose column filing names the holdings that have ended
+  quarter: Quarter?,          // refuse filings that are dated outside this quarter, such as 2026-Q4
+} where surrendered is none or not registers.is_empty(), "--surrendered needs --register"
 
 Options is cli.Cli {
   filings as "FILINGS",
   bands as "--bands FILE",
   out as "--out FOLDER",
-  register as "--register FILE",
+  registers as "--register FILE",
   surrendered as "--surrendered FILE",
   quarter as "--quarter YYYY-QN"
 }
@@ -102,7 +103,7 @@ fn run(options: Options) {
     any save_reports(_, standing, decisions) returned _ {
       first = reports.summary(decisions) + "\n"
       second = reports.register_summary(standing, decisions) + "\n"
-      lines == if options.register is none { first } else { first + second }
+      lines == if options.registers.is_empty() { first } else { first + second }
     }
   }
 
@@ -111,7 +112,7 @@ fn run(options: Options) {
   // No option is ignored.
   claim before audit.audit_folder(_, _, standing, quarter) {
     quarter == options.quarter
-      and (if options.register is none {
+      and (if options.registers.is_empty() {
         standing == Standing {}
       } else {
         registers.parse_register returned _
@@ -127,7 +128,7 @@ fn run(options: Options) {
   save_reports(out, standing, decisions)
 
   var counts = reports.summary(decisions) + "\n"
-  if options.register is not none {
+  if not options.registers.is_empty() {
     counts += reports.register_summary(standing, decisions) + "\n"
   }
 
@@ -149,31 +150,46 @@ fn check_destination(out: Path, filings: Path) {
 }
 
 fn read_bands(path: Path) -> Bands {
-  text = io.read_text(path, formats.max_file_bytes) catch e {
-    fail Failure { exit: :cannot_audit, message: "{e}" }
-  }
-
-  formats.parse_bands(text) catch e {
-    fail Failure { exit: :cannot_audit, message: "--bands: {e.reason}" }
-  }
+  text = io.read_text(path, formats.max_file_bytes) catch e { fail refused("{e}") }
+  formats.parse_bands(text) catch e { fail refused("--bands: {e.reason}") }
 }
 
+// The registers are checked together, since their holdings end up in one.
 fn read_standing(options: Options, bands: Bands) -> Standing {
-  file = options.register else return Standing {}
-  register = registers.parse_register(read_input(file)) catch e {
-    fail refused("--register", file.text(), e.reason)
-  }
-
+  (register, held) = read_registers(options.registers)
   standing = if options.surrendered is some(list) {
     Standing.of(register, registers.parse_surrenders(read_input(list))) catch e {
-      fail refused("--surrendered", list.text(), e.reason)
+      reason = match e {
+        Invalid(invalid) => invalid.reason
+        BadHoldings(bad) => bad.reason
+      }
+
+      fail refused("--surrendered {list.text()}: {reason}")
     }
   } else {
     Standing { holdings: register }
   }
 
-  standing.check(bands) catch e { fail refused("--register", file.text(), e.reason) }
+  standing.check(bands) catch e { fail refused(held.about_holdings(e.names, e.reason)) }
   standing
+}
+
+// Returns the rows of all the files, in order.
+fn read_registers(files: [cli.File]) -> (List<Filing>, Sources) {
+  var register = List<Filing>(), sources = Sources.new("--register")
+  for file in files {
+    holdings = registers.parse_register(read_input(file)) catch e {
+      fail refused(sources.about_files([file.text()], e.reason))
+    }
+
+    sources.add(file.text(), holdings.map(holding => copy holding.name)) catch e {
+      fail refused(e.reason)
+    }
+
+    register.append(holdings)
+  }
+
+  (register, sources)
 }
 
 // An io.Error tidies and escapes its path, so the caller names the file as it was given.
@@ -183,9 +199,7 @@ fn read_input(file: cli.File) -> Text {
   }
 }
 
-fn refused(option: Str, files: Str, reason: Str) -> Failure {
-  Failure { exit: :cannot_audit, message: "{option} {files}: {reason}" }
-}
+fn refused(message: Str) -> Failure { Failure { exit: :cannot_audit, message } }
 
 fn decide(filings: Path, bands: Bands, standing: Standing, quarter: Quarter?) -> List<Decision> {
   audit.audit_folder(filings, bands, standing, quarter) catch e {

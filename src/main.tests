@@ -283,6 +283,93 @@ test "surrenders that can't be used are reported ahead of any bad filing" with s
   })
 }
 
+const two_registers = "{command} --register north.csv --register south.csv"
+
+fn write_register(path: Str, rows: [Str]) { write_file(path, "{header}\n{rows.join("\n")}\n") }
+
+// These two are on one channel, and just far enough apart.
+const northern = "n,North,UHF,1,0,31,10,2026-10-01"
+const southern = "s,South,UHF,1,0,0,10,2026-10-01"
+
+test "each register has its own header, byte-order mark and line endings" with scenarios {
+  with_tool(() => {
+    write_file("north.csv", "{header}\n{northern}")
+    write_file("south.csv", "\u{feff}{header}\r\n{southern}\r\n")
+    expect run_command(two_registers) == printed([
+      "3 filings: 2 admitted, 1 rejected",
+      "register: 2 before, 0 surrendered, 2 added, 4 now",
+    ])
+    expect read_file("out/register.csv") == """
+      {header}
+      {northern}
+      {southern}
+      c.json,North,UHF,21,60,0,10,2027-01-01
+      a.json,North,UHF,21,0,0,10,2027-01-03
+
+      """
+  })
+}
+
+test "a fault in one of the registers is reported with that file's name" with scenarios {
+  with_tool(() => {
+    (good, bad) = each(("north.csv", "south.csv"), ("south.csv", "north.csv"))
+    write_register(good, [northern])
+    expect run_command(two_registers) == refusal(2, ["--register {bad}: no such file or folder"])
+    write_file(bad, southern)
+    expect run_command(two_registers)
+      == refusal(2, ["--register {bad}: the header must be {header}, on line 1"])
+    write_register(bad, [southern, southern])
+    expect run_command(two_registers)
+      == refusal(2, ["--register {bad}: \"s\" is listed twice, on line 3"])
+    write_register(bad, [southern.replace("UHF", "LW")])
+    expect run_command(two_registers)
+      == refusal(2, ["--register {bad}: \"s\": the band \"LW\" isn't in the table of bands"])
+    write_register(bad, [southern, "t,South,UHF,1,1,-1,10,2026-10-01"])
+    expect run_command(two_registers)
+      == refusal(2, ["--register {bad}: \"s\" and \"t\" are too close"])
+    expect read_file("out/register.csv") is none
+  })
+}
+
+test "holdings from two registers can't be too close, unless one is surrendered" with scenarios {
+  with_tool(() => {
+    write_register("north.csv", ["n,North,UHF,1,30,0,10,2026-10-01"])
+    write_register("south.csv", [southern])
+    expect run_command(two_registers)
+      == refusal(2, [`--register south.csv and north.csv: "s" and "n" are too close`])
+    write_file("ended.csv", "filing\n{each("n", "s")}\n")
+    expect run_command("{two_registers} --surrendered ended.csv") == printed([
+      "3 filings: 2 admitted, 1 rejected",
+      "register: 2 before, 1 surrendered, 2 added, 3 now",
+    ])
+  })
+}
+
+test "two registers can't share a name, even if it's surrendered" with scenarios {
+  with_tool(() => {
+    write_register("north.csv", [northern])
+    write_register("south.csv", [southern, each(northern, "n,South,Low,2,0,0,10,2026-10-02")])
+    write_file("ended.csv", "filing\nn\n")
+    expect run_command(two_registers + each("", " --surrendered ended.csv"))
+      == refusal(2, [`--register north.csv and south.csv: "n" is listed twice`])
+    expect run_command("{command} --register north.csv --register north.csv")
+      == refusal(2, [`--register north.csv and north.csv: "n" is listed twice`])
+    expect read_file("out/register.csv") is none
+  })
+}
+
+test "a filing can't have a name from any of the registers" with scenarios {
+  with_tool(() => {
+    write_register("north.csv", ["c.json,North,UHF,1,0,0,10,2026-10-01"])
+    write_register("south.csv", ["a.json,South,UHF,2,0,0,10,2026-10-01"])
+    expect run_command(two_registers) == refusal(1, [
+      `"a.json": has the name of a holding in the register`,
+      `"c.json": has the name of a holding in the register`,
+      "2 filings can't be used, so nothing was written",
+    ])
+  })
+}
+
 // The rest are the owner's worked examples, which share a table of bands and a radius.
 fn with_national_bands(scene: fn()) {
   bands = "band,coordination_distance\nFM,20000\nUHF,8000\n"

@@ -1,15 +1,17 @@
 // The holdings that an audit starts from.
 import json
 import ./filings { Bands, Channel, Filing, too_close }
-import ./formats { Invalid }
 import ./rules { are_in_table, clash, distance_for, has_no_clash, holdings_on }
 import ./separation { Metres }
 
 part proofs/standing
 
-// The rows of an earlier register, in their given order. The default is an empty one. Those that
+// The rows of the earlier registers, in their given order. By default there are none. Those that
 // are `surrendered` have left `holdings`, and only their names still count.
 pub data Standing { holdings: List<Filing> = [], surrendered: List<Filing> = [] }
+
+// Why the holdings with these `names` can't be used, in words for the auditor.
+pub data BadHoldings { names: List<Text>, reason: Text }
 
 // Splits a register by the names of the licences that have `ended`, which all have to be in it.
 pub fn Standing.of(register: [Filing], ended: Set<Text>) -> Standing {
@@ -25,7 +27,7 @@ pub fn Standing.of(register: [Filing], ended: Set<Text>) -> Standing {
   names = names_of(register)
   for name in ended {
     if not names.has(name) {
-      fail Invalid { reason: "{json.quote(name)} isn't in the register" }
+      fail BadHoldings { names: [name], reason: "{json.quote(name)} isn't in the register" }
     }
   }
 
@@ -65,11 +67,15 @@ pub fn Standing.check(self, bands: Bands) {
     prove identical(rivals, holdings_on(@holdings, channel))
     distance = bands.distances.get(channel.band) else {
       (name, band) = (json.quote(rivals[0].name), json.quote(channel.band))
-      fail Invalid { reason: "{name}: the band {band} isn't in the table of bands" }
+      reason = "{name}: the band {band} isn't in the table of bands"
+      fail BadHoldings { names: [rivals[0].name], reason }
     }
 
     if find_clash(rivals, distance) is some((a, b)) {
-      fail Invalid { reason: "{json.quote(a)} and {json.quote(b)} are too close" }
+      fail BadHoldings {
+        names: [a, b],
+        reason: "{json.quote(a)} and {json.quote(b)} are too close",
+      }
     }
   }
 }

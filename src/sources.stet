@@ -1,0 +1,32 @@
+// Keeps track of which file each holding's name came from, for an option that's given many times.
+import json
+import ./formats { Invalid }
+
+// `origins` has each name, with its file's position in `files`. The files are named as they were
+// given.
+pub type Sources { option: Text, files: List<Text>, pub readonly origins: Map<Text, Size> }
+
+pub fn Sources.new(option: Str) -> Sources { Sources { option, files: [], origins: Map() } }
+
+// Adds the next file's names. They're refused if an earlier file has one of them.
+pub fn Sources.add(edit self, file: Str, take names: List<Text>) {
+  place = @files.size
+  @files.push(file)
+  for name in names {
+    if @origins.put(name, place) is some(earlier) {
+      reason = "{json.quote(name)} is listed twice"
+      fail Invalid { reason: @about_files([@files[earlier], file], reason) }
+    }
+  }
+}
+
+// Returns a message that names the files which `names` came from, in the same order.
+pub fn Sources.about_holdings(self, names: [Text], reason: Str) -> Text {
+  var places = names.map(name => @origins[name])
+  places.dedup()
+  @about_files(places.map(place => copy @files[place]), reason)
+}
+
+pub fn Sources.about_files(self, files: [Text], reason: Str) -> Text {
+  "{@option} {files.join(" and ")}: {reason}"
+}
