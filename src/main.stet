@@ -1,5 +1,5 @@
 // filing-audit FILINGS --bands FILE --out FOLDER
-//   [--register FILE]... [--surrendered FILE] [--quarter YYYY-QN]
+//   [--register FILE]... [--surrendered FILE]... [--quarter YYYY-QN]
 import cli
 import file_trees
 import io
@@ -14,17 +14,17 @@ import ./registers
 import ./reports
 import ./rules { has_distinct_names, has_no_clash, is_right }
 import ./sources { Sources }
-import ./standing { BadHoldings, Standing }
+import ./standing { Standing }
 
 // Audits a folder of licence filings, and writes the register, the rejections and a tally.
 data Options {
-  filings: cli.File,          // the folder of filings, one JSON file each
-  bands: cli.File,            // a CSV file with the columns band and coordination_distance
-  out: cli.File,              // a new folder for the reports
-  registers: List<cli.File>,  // an earlier audit's register.csv, whose holdings beat every filing
-  surrendered: cli.File?,     // a CSV file whose column filing names the holdings that have ended
-  quarter: Quarter?,          // refuse filings that are dated outside this quarter, such as 2026-Q4
-} where surrendered is none or not registers.is_empty(), "--surrendered needs --register"
+  filings: cli.File,            // the folder of filings, one JSON file each
+  bands: cli.File,              // a CSV file with the columns band and coordination_distance
+  out: cli.File,                // a new folder for the reports
+  registers: List<cli.File>,    // each earlier register.csv, whose holdings beat every filing
+  surrendered: List<cli.File>,  // each CSV file whose column filing names holdings that have ended
+  quarter: Quarter?,            // refuse filings dated outside this quarter, such as 2026-Q4
+} where surrendered.is_empty() or not registers.is_empty(), "--surrendered needs --register"
 
 Options is cli.Cli {
   filings as "FILINGS",
@@ -117,7 +117,7 @@ fn run(options: Options) {
       } else {
         registers.parse_register returned _
       })
-      and (options.surrendered is none or registers.parse_surrenders returned _)
+      and (options.surrendered.is_empty() or registers.parse_surrenders returned _)
   }
 
   (filings, out) = (options.filings.path(), options.out.path())
@@ -157,17 +157,9 @@ fn read_bands(path: Path) -> Bands {
 // The registers are checked together, since their holdings end up in one.
 fn read_standing(options: Options, bands: Bands) -> Standing {
   (register, held) = read_registers(options.registers)
-  standing = if options.surrendered is some(list) {
-    Standing.of(register, registers.parse_surrenders(read_input(list))) catch e {
-      reason = match e {
-        Invalid(invalid) => invalid.reason
-        BadHoldings(bad) => bad.reason
-      }
-
-      fail refused("--surrendered {list.text()}: {reason}")
-    }
-  } else {
-    Standing { holdings: register }
+  (ended, listed) = read_surrenders(options.surrendered)
+  standing = Standing.of(register, ended) catch e {
+    fail refused(listed.about_holdings(e.names, e.reason))
   }
 
   standing.check(bands) catch e { fail refused(held.about_holdings(e.names, e.reason)) }
@@ -190,6 +182,21 @@ fn read_registers(files: [cli.File]) -> (List<Filing>, Sources) {
   }
 
   (register, sources)
+}
+
+// Returns the names in all the files.
+fn read_surrenders(files: [cli.File]) -> (Set<Text>, Sources) {
+  var ended = Set<Text>(), sources = Sources.new("--surrendered")
+  for file in files {
+    names = registers.parse_surrenders(read_input(file)) catch e {
+      fail refused(sources.about_files([file.text()], e.reason))
+    }
+
+    sources.add(file.text(), names.keys()) catch e { fail refused(e.reason) }
+    ended.add_all(names)
+  }
+
+  (ended, sources)
 }
 
 // An io.Error tidies and escapes its path, so the caller names the file as it was given.

@@ -370,6 +370,53 @@ test "a filing can't have a name from any of the registers" with scenarios {
   })
 }
 
+const two_lists = "{two_registers} --surrendered a.csv --surrendered b.csv"
+
+test "the lists of surrenders count as one, and may name any register's holdings" with scenarios {
+  with_tool(() => {
+    write_register("north.csv", [northern, "kept,North,UHF,2,0,0,10,2026-10-01"])
+    write_register("south.csv", [southern])
+    (first, second) = each(
+      ("filing\nn\n", "\u{feff}reason,filing\r\nexpired,s\r\n"),
+      ("filing\ns\nn\n", "filing\n"),
+      ("filing\n", "filing\nn\ns\n"),
+    )
+    write_file("a.csv", first)
+    write_file("b.csv", second)
+    expect run_command(two_lists) == printed([
+      "3 filings: 2 admitted, 1 rejected",
+      "register: 3 before, 2 surrendered, 2 added, 3 now",
+    ])
+    expect read_file("out/register.csv") == """
+      {header}
+      kept,North,UHF,2,0,0,10,2026-10-01
+      c.json,North,UHF,21,60,0,10,2027-01-01
+      a.json,North,UHF,21,0,0,10,2027-01-03
+
+      """
+  })
+}
+
+test "a fault in one of the lists is reported with that file's name" with scenarios {
+  with_tool(() => {
+    write_register("north.csv", [northern])
+    write_register("south.csv", [southern])
+    (good, bad) = each(("a.csv", "b.csv"), ("b.csv", "a.csv"))
+    write_file(good, "filing\nn\n")
+    expect run_command(two_lists) == refusal(2, ["--surrendered {bad}: no such file or folder"])
+    write_file(bad, "s\n")
+    expect run_command(two_lists)
+      == refusal(2, ["--surrendered {bad}: there's no column named filing"])
+    write_file(bad, "filing\ns\nx\n")
+    expect run_command(two_lists)
+      == refusal(2, ["--surrendered {bad}: \"x\" isn't in the register"])
+    write_file(bad, "filing\ns\nn\n")
+    expect run_command(two_lists)
+      == refusal(2, [`--surrendered a.csv and b.csv: "n" is listed twice`])
+    expect read_file("out/register.csv") is none
+  })
+}
+
 // The rest are the owner's worked examples, which share a table of bands and a radius.
 fn with_national_bands(scene: fn()) {
   bands = "band,coordination_distance\nFM,20000\nUHF,8000\n"
