@@ -370,6 +370,36 @@ test "a filing can't have a name from any of the registers" with scenarios {
   })
 }
 
+test "a register that an audit wrote gives the same reports in parts" (
+  earlier: List<Draft>,
+  later: List<Draft>,
+  cuts: [u8; 3],
+) with scenarios {
+  with_tool(() => {
+    write_file("before/.keep", "")
+    for filing in filings_from(earlier) { write_file("before/={filing.name}", form_of(filing)) }
+    for filing in filings_from(later) { write_file("in/{filing.name}", form_of(filing)) }
+    expect run_command("before --bands bands.csv --out old").exit_code == 0
+    whole = run_command("in --bands bands.csv --out whole --register old/register.csv")
+    expect whole.exit_code == 0
+
+    // A part may be empty, and the parts' names run against their order.
+    rows = (read_file("old/register.csv") else panic("it was saved")).lines()[1..]
+    ends = cuts.map(cut => Int(cut) % (rows.size + 1)).sorted() + [rows.size]
+    var line = copy command, start = 0
+    for place, end in ends {
+      write_register("{9 - place}.csv", rows[start..end])
+      line += " --register {9 - place}.csv"
+      start = end
+    }
+
+    expect run_command(line) == whole
+    for report in ["register.csv", "rejections.csv", "tally.csv"] {
+      expect read_file("out/{report}") == read_file("whole/{report}")
+    }
+  })
+}
+
 const two_lists = "{two_registers} --surrendered a.csv --surrendered b.csv"
 
 test "the lists of surrenders count as one, and may name any register's holdings" with scenarios {

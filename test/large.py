@@ -110,7 +110,17 @@ def save_register(path, holdings):
         csv.writer(file).writerows([header, *(row_of(*holding) for holding in holdings.items())])
 
 
-def check(folder, filings, register=None, ended=None):
+def save_in_parts(option, holdings, parts):
+    """Returns the arguments that give the parts in order."""
+    rows, arguments = list(holdings.items()), []
+    for part in range(parts):
+        path = f"{option}-{part}.csv"
+        save_register(path, dict(rows[len(rows) * part // parts:len(rows) * (part + 1) // parts]))
+        arguments += [f"--{option}", path]
+    return arguments
+
+
+def check(folder, filings, register=None, ended=None, parts=1):
     os.mkdir(folder)
     for name, form in filings.items():
         with open(f"{folder}/{name}".encode(), "w") as file:
@@ -122,9 +132,8 @@ def check(folder, filings, register=None, ended=None):
 
     options = []
     if register:
-        save_register("register.csv", register)
-        save_register("ended.csv", ended)
-        options = ["--register", "register.csv", "--surrendered", "ended.csv"]
+        options += save_in_parts("register", register, parts)
+        options += save_in_parts("surrendered", ended, parts)
         summary += (f"register: {len(register)} before, {len(ended)} surrendered, "
                     f"{admitted} added, {len(expected['register'])} now\n")
 
@@ -150,3 +159,5 @@ check("ties", ties(1_000, random.Random(2)))
 standing = granted(100_000, random.Random(3))
 check("standing", numbered(quarter(5_000, random.Random(4))), standing,
       dict(list(standing.items())[::20]))
+check("offices", numbered(quarter(5_000, random.Random(5))), standing,
+      dict(list(standing.items())[::-20]), parts=1_000)

@@ -82,14 +82,24 @@ head -c $((67108864 - $(wc -c < reports/register.csv))) /dev/zero | tr '\0' '\n'
 expect_exit 0 "$PROGRAM" nothing --bands bands.csv --out emptied --register full.csv \
   --surrendered full.csv
 expect_text out 'register: 2 before, 2 surrendered, 0 added, 0 now'
+
+# Each file has that limit to itself.
+sed -e '2s/^c/x/' -e '3s/^b/y/' -e '2,3s/,21,/,22,/' full.csv > also_full.csv
+expect_exit 0 "$PROGRAM" nothing --bands bands.csv --out both --register full.csv \
+  --register=also_full.csv --surrendered=also_full.csv --surrendered full.csv
+expect_text out 'register: 4 before, 4 surrendered, 0 added, 0 now'
+
 echo >> full.csv
+expect_exit 2 "$PROGRAM" nothing --bands bands.csv --out overfull --register also_full.csv \
+  --register full.csv
+expect_text err "--register full.csv: it's too large"
 expect_exit 2 "$PROGRAM" nothing --bands bands.csv --out overfull --register full.csv
 expect_text err "it's too large"
 expect_exit 2 "$PROGRAM" nothing --bands bands.csv --out overfull --register reports/register.csv \
   --surrendered full.csv
 expect_text err "it's too large"
 [ ! -e overfull ]
-rm full.csv
+rm full.csv also_full.csv
 
 # A message names the file as it was given.
 odd="$PWD/./l'été \"2026\".csv"
