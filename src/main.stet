@@ -56,17 +56,28 @@ claim before save_reports(_, standing, decisions) {
     }
 }
 
-// The standing holdings are those of the register that was read, less just the surrendered ones.
-claim before save_reports(_, standing, _) {
-  standing.holdings.all_distinct(holding => holding.name)
-    and every registers.parse_register(_) returned register {
-      (registers.parse_surrenders never called and standing == Standing { holdings: register })
-        or any registers.parse_surrenders(_) returned ended {
-          standing.holdings == register.filter(holding => not ended.has(holding.name))
-            and standing.surrendered == register.filter(holding => ended.has(holding.name))
-            and every name in ended { standing.lists(name) }
-        }
+// The standing holdings are those of the registers that were read, less just the surrendered ones.
+claim before save_reports(_, standing, _) { is_as_read(standing) }
+
+spec fn is_as_read(standing: Standing) -> Bool {
+  rows = rows_read()
+  rows.all_distinct(holding => holding.name)
+    and standing.holdings.all_distinct(holding => holding.name)
+    and standing.holdings == rows.filter(holding => lists_with(holding.name) == 0)
+    and standing.surrendered == rows.filter(holding => lists_with(holding.name) > 0)
+    and every name: Text {
+      lists_with(name) == 0 or (lists_with(name) == 1 and standing.lists(name))
     }
+}
+
+// The rows of the registers that have been read so far, file by file.
+spec fn rows_read() -> [Filing] {
+  registers.parse_register.calls.flat_map(call => call.result else [])
+}
+
+// How many of the lists of surrenders that have been read so far have this name.
+spec fn lists_with(name: Text) -> Int {
+  registers.parse_surrenders.calls.count(call => call.result is some(names) and names.has(name))
 }
 
 // No file can use up memory by its size alone. These are the only ways that one is read.
@@ -112,13 +123,15 @@ fn run(options: Options) {
   // No option is ignored.
   claim before audit.audit_folder(_, _, standing, quarter) {
     quarter == options.quarter
-      and (if options.registers.is_empty() {
-        standing == Standing {}
-      } else {
-        registers.parse_register returned _
-      })
-      and (options.surrendered.is_empty() or registers.parse_surrenders returned _)
+      and (not options.registers.is_empty() or standing == Standing {})
+      and registers.parse_register.calls.size == options.registers.size
+      and registers.parse_surrenders.calls.size == options.surrendered.size
+      and registers.parse_register never failed
+      and registers.parse_surrenders never failed
   }
+
+  claim before read_registers(files) { files == options.registers }
+  claim before read_surrenders(files) { files == options.surrendered }
 
   (filings, out) = (options.filings.path(), options.out.path())
   check_destination(out, filings)
@@ -156,6 +169,8 @@ fn read_bands(path: Path) -> Bands {
 
 // The registers are checked together, since their holdings end up in one.
 fn read_standing(options: Options, bands: Bands) -> Standing {
+  claim if succeeds { is_as_read(result) and has_no_clash(result.holdings, bands) }
+
   (register, held) = read_registers(options.registers)
   (ended, listed) = read_surrenders(options.surrendered)
   standing = Standing.of(register, ended) catch e {
@@ -168,8 +183,26 @@ fn read_standing(options: Options, bands: Bands) -> Standing {
 
 // Returns the rows of all the files, in order.
 fn read_registers(files: [cli.File]) -> (List<Filing>, Sources) {
+  claim if succeeds {
+    result.0 == rows_read() and result.0.all_distinct(holding => holding.name)
+  }
+
+  claim if succeeds {
+    registers.parse_register.calls.size == files.size and registers.parse_register never failed
+  }
+
+  // Each file is read in its turn, and its own text is parsed.
+  claim before io.read_text(path, _) { path == files[registers.parse_register.calls.size].path() }
+  claim before registers.parse_register(text) {
+    last io.read_text returned contents and contents == text
+  }
+
   var register = List<Filing>(), sources = Sources.new("--register")
-  for file in files {
+  for done, file in files {
+    invariant registers.parse_register.calls.size == done and registers.parse_register never failed
+    invariant register == rows_read() and register.all_distinct(holding => holding.name)
+    invariant every holding in register { sources.origins.has(holding.name) }
+
     holdings = registers.parse_register(read_input(file)) catch e {
       fail refused(sources.about_files([file.text()], e.reason))
     }
@@ -186,8 +219,31 @@ fn read_registers(files: [cli.File]) -> (List<Filing>, Sources) {
 
 // Returns the names in all the files.
 fn read_surrenders(files: [cli.File]) -> (Set<Text>, Sources) {
+  claim if succeeds {
+    every name: Text {
+      lists_with(name) == if result.0.has(name) { 1 } else { 0 }
+    }
+  }
+
+  claim if succeeds {
+    registers.parse_surrenders.calls.size == files.size and registers.parse_surrenders never failed
+  }
+
+  claim before io.read_text(path, _) { path == files[registers.parse_surrenders.calls.size].path() }
+  claim before registers.parse_surrenders(text) {
+    last io.read_text returned contents and contents == text
+  }
+
   var ended = Set<Text>(), sources = Sources.new("--surrendered")
-  for file in files {
+  for done, file in files {
+    invariant registers.parse_surrenders.calls.size == done
+      and registers.parse_surrenders never failed
+    invariant every name: Text {
+      lists_with(name) == if ended.has(name) { 1 } else { 0 }
+    }
+
+    invariant every name in ended { sources.origins.has(name) }
+
     names = registers.parse_surrenders(read_input(file)) catch e {
       fail refused(sources.about_files([file.text()], e.reason))
     }

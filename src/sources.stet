@@ -9,10 +9,25 @@ pub type Sources { option: Text, files: List<Text>, pub readonly origins: Map<Te
 pub fn Sources.new(option: Str) -> Sources { Sources { option, files: [], origins: Map() } }
 
 // Adds the next file's names. They're refused if an earlier file has one of them.
-pub fn Sources.add(edit self, file: Str, take names: List<Text>) {
+pub fn Sources.add(edit self, file: Str, names: [Text]) {
+  claim succeeds
+    == (names.all_distinct(name => name) and every name in names { not (old @origins).has(name) })
+  claim if succeeds {
+    every name: Text {
+      @origins.has(name) == ((old @origins).has(name) or names.has(name))
+    }
+  }
+
   place = @files.size
   @files.push(file)
-  for name in names {
+  for done, name in names {
+    invariant every other: Text {
+      @origins.has(other) == ((old @origins).has(other) or names[..done].has(other))
+    }
+
+    invariant names[..done].all_distinct(other => other)
+    invariant every other in names[..done] { not (old @origins).has(other) }
+
     if @origins.put(name, place) is some(earlier) {
       reason = "{json.quote(name)} is listed twice"
       fail Invalid { reason: @about_files([@files[earlier], file], reason) }
