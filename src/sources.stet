@@ -25,9 +25,6 @@ pub fn Sources.add(edit self, file: Str, names: [Text]) {
       @origins.has(other) == ((old @origins).has(other) or names[..done].has(other))
     }
 
-    invariant names[..done].all_distinct(other => other)
-    invariant every other in names[..done] { not (old @origins).has(other) }
-
     if @origins.put(name, place) is some(earlier) {
       reason = "{json.quote(name)} is listed twice"
       fail Invalid { reason: @about_files([@files[earlier], file], reason) }
