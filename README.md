@@ -23,7 +23,15 @@ Three options tie an audit to its quarter, and to the audits before it:
 - `--surrendered FILE` needs `--register`. It's a CSV file whose column `filing` names the licences that have ended, as the register spells them. They leave before anything is decided, and aren't checked against the table or for clashes. Other columns are ignored. A name that isn't in the register, or is listed twice, is refused.
 - `--quarter 2027-Q1` makes any filing that's dated outside that calendar quarter a bad filing.
 
-Both files may have a byte-order mark or CRLF line endings, and may be up to 64 MiB.
+`--register` and `--surrendered` may each be given any number of times:
+
+    --register north.csv --register south.csv --surrendered a.csv --surrendered b.csv
+
+- The standing holdings are the rows of all the registers, file by file in the order given. The audit is refused if two registers share a name, or have holdings that are too close to each other.
+- The lists of surrenders count as one. A name may be from any register, and is refused if it's in none or is listed twice anywhere.
+- Each file has its own header, may have a byte-order mark or CRLF line endings, and may be up to 64 MiB. A message about one names it as it was given.
+
+The new register is always one file, and is written even if it's over 64 MiB. It can then be given to the next audit in parts: cut it between rows, begin each part with the header, and give the parts in order. The reports are the same as for the whole.
 
 ## Output
 | File | One row for each |
@@ -32,26 +40,27 @@ Both files may have a byte-order mark or CRLF line endings, and may be up to 64 
 | rejections.csv | rejected filing, in date order. `clashes_with` names the standing and earlier holdings in its way, in the new register's order, with ` / ` between them |
 | tally.csv | region, with how many of this folder's filings were admitted and rejected |
 
-With `--register`, a second line is printed, such as `register: 5 before, 1 surrendered, 2 added, 6 now`.
+With `--register`, a second line is printed, which counts all the files together, such as `register: 5 before, 1 surrendered, 2 added, 6 now`.
 
 The exit code is 0 once the reports are saved. It's 1 if any filing can't be used, 2 for a wrong option, folder, table of bands, register or list of surrenders, and 3 if the reports can't be saved. A 2 comes ahead of any bad filing. After a 1, every bad filing has been listed. After either, nothing is written.
 
 On four cores, 20,000 filings over 60 channels take under a second. The time grows at least with the square of the filings on one channel, and 50,000 on a single channel take about half a minute. Memory grows with the names in `clashes_with`: if 5,000 filings each clash with the same 5,000 holdings, the rejections take 350 MB and the audit 2 GB. If memory runs out, the exit code is 102.
 
-A register of 100,000 holdings over 120 channels adds under a second, and one of 64 MiB adds about 7 seconds and 750 MB. Each filing is compared with every standing holding on its channel. Checking the register compares each holding with those on its channel that lie north or south of it, so it's slow only if tens of thousands of them line up that way.
+A register of 100,000 holdings over 120 channels adds under a second, and one of 64 MiB adds about 4 seconds and 850 MB. Four of 64 MiB, with half of their holdings surrendered, take 17 seconds and 2.7 GB. Each filing is compared with every standing holding on its channel. Checking the registers compares each holding with those on its channel that lie north or south of it, so it's slow only if tens of thousands of them line up that way.
 
 ## What's proved
-The proofs about decisions start from the filings that reach the index and the table of bands and the surrendered names as they were read, and from the register's text. They end at the text that's handed over to be saved or printed, and they rely on the claims of Stet's libraries. They don't say that an audit succeeds.
+The proofs about decisions start from the filings that reach the index and the table of bands and the surrendered names as they were read, and from the registers' text. They end at the text that's handed over to be saved or printed, and they rely on the claims of Stet's libraries. They don't say that an audit succeeds.
 
 Reading (src/main.stet and src/audit.stet):
 - No file is read without a limit on its size. That the limit is 64 MiB is only tested.
 - A worker submits only the filing that it parsed, unchanged. If an entry parses as a filing, the worker submits it or reports it as bad, whatever its name.
-- No filing that's dated outside the quarter is submitted, and no decision is saved for a filing that has the name of a holding in the register, even a surrendered one.
+- No filing that's dated outside the quarter is submitted, and no decision is saved for a filing that has the name of a holding in any of the registers, even a surrendered one.
 
 The standing holdings (src/registers.stet, src/standing.stet and src/main.stet):
 - If a register is accepted, each row after its header is one holding, in order and with a name of its own. The holding is written again as the same cells, apart from any `'` that keeps one from running as a formula.
-- The audit starts from exactly those holdings, less the surrendered ones, each of which has to be in the register.
-- They pass the check against the table exactly if each band is in it and no two are too close.
+- Every register and every list of surrenders that's given is read, in the order given.
+- The audit starts from exactly the holdings of all the registers, file by file, less those that any list surrenders. No name is in two registers or in two lists, and each surrendered one is in a register.
+- The holdings pass the check against the table exactly if each band is in it and no two are too close, whichever registers they're from.
 
 The decisions that are saved (src/rules.stet, src/guarantees.stet and src/new_register.stet):
 - The separation test is exactly the spec's inequality, for all 64-bit inputs. It's always given the table's distance for the band.
@@ -80,11 +89,12 @@ If one of these fails, which would take a bug, the audit panics before it saves 
 
 ## What's only tested
 - Reading the table and each filing's fields, and taking the bytes that settle a tie from the file's name. The ties include names that differ in case, aren't ASCII or aren't UTF-8.
-- Reading `--quarter` and the list of surrenders, and that each option's own file is the one that's read.
+- Reading `--quarter` and each list of surrenders, and that the table is read from the file that `--bands` names.
 - That a register which an audit wrote is accepted by the next, with each `'` as it was, and which other registers are refused as malformed.
+- That such a register is accepted in parts too, and gives the same reports.
 - That hidden entries are looked at too, and which of them are skipped.
 - That each submitted filing reaches the index unchanged, and that an audit of good filings succeeds. Simulations vary the order of tasks and fail the disk. They check that no holdings clash at any step, and that concurrent calls get the answers of some sequential order.
 - The wording of the headers, and that each is above the right column.
-- That the reports' text reaches the folder that `--out` names. Whole audits of up to 20,000 filings, or 100,000 standing holdings, are compared with a plain, sequential one.
+- That the reports' text reaches the folder that `--out` names. Whole audits of up to 20,000 filings, or 100,000 standing holdings in up to 1,000 registers, are compared with a plain, sequential one.
 - That the three reports appear together or not at all, through a kill, a power cut, a full disk or a second run, and replace nothing.
-- Which exit code each failure gets, and the messages.
+- Which exit code each failure gets, and the messages, including which files they name.
