@@ -49,7 +49,9 @@ On four cores, 20,000 filings over 60 channels take under a second. The time gro
 A register of 100,000 holdings over 120 channels adds under a second, and one of 64 MiB adds about 4 seconds and 850 MB. Four of 64 MiB, with half of their holdings surrendered, take 17 seconds and 2.7 GB. Each filing is compared with every standing holding on its channel. Checking the registers compares each holding with those on its channel that lie north or south of it, so it's slow only if tens of thousands of them line up that way.
 
 ## What's proved
-The proofs about decisions start from the filings that reach the index and the table of bands and the surrendered names as they were read, and from the registers' text. They end at the text that's handed over to be saved or printed, and they rely on the claims of Stet's libraries. They don't say that an audit succeeds.
+The proofs cover the middle of an audit. They follow a register from its text, but take the options, the filings, the table of bands and the surrendered names as they were read. They end at the text that's to be saved or printed. Reading those inputs and writing that text are only tested, and so is that an audit of good input succeeds. The proofs also rely on the claims of Stet's libraries.
+
+Below, the index is the record of who holds each channel, and workers submit filings to it. A decision says whether one filing is admitted or rejected.
 
 Reading (src/main.stet and src/audit.stet):
 - No file is read without a limit on its size. That the limit is 64 MiB is only tested.
@@ -57,10 +59,10 @@ Reading (src/main.stet and src/audit.stet):
 - No filing that's dated outside the quarter is submitted, and no decision is saved for a filing that has the name of a holding in any of the registers, even a surrendered one.
 
 The standing holdings (src/registers.stet, src/standing.stet and src/main.stet):
-- If a register is accepted, each row after its header is one holding, in order and with a name of its own. The holding is written again as the same cells, apart from any `'` that keeps one from running as a formula.
+- If a register is accepted, each row after its header is one holding, in order and with a name of its own. The holding is written again as the same cells, apart from any `'` that keeps one from running as a formula. That's checked as each row is read, and the register is refused if a cell would change.
 - Every register and every list of surrenders that's given is read, in the order given.
 - The audit starts from exactly the holdings of all the registers, file by file, less those that any list surrenders. No name is in two registers or in two lists, and each surrendered one is in a register.
-- The holdings pass the check against the table exactly if each band is in it and no two are too close, whichever registers they're from.
+- The standing holdings pass their check exactly if each one's band is in the table and no two on a channel are too close, whichever registers they're from.
 
 The decisions that are saved (src/rules.stet, src/guarantees.stet and src/new_register.stet):
 - The separation test is exactly the spec's inequality, for all 64-bit inputs. It's always given the table's distance for the band.
@@ -68,14 +70,15 @@ The decisions that are saved (src/rules.stet, src/guarantees.stet and src/new_re
 - Each standing holding that isn't surrendered is in the new register once, unchanged and in its given order.
 - The decisions are in date order, and the register is what admitting the filings one by one in that order, on top of the standing holdings, would give. The same filings always give the same decisions, whatever order they arrive in.
 - A rejection names exactly the standing and earlier admitted holdings that it clashes with, in the new register's order, and there's at least one.
-- If one audit's filings are all dated after another's, and it starts from the other's holdings with the same table, it ends with the holdings that one audit of both would give.
+- Two audits in a row end with the same holdings as one audit of all their filings, if the second's filings are all dated after the first's, the table is the same and nothing is surrendered in between.
 
 The reports (src/reports.stet, src/tallies.stet and src/main.stet):
-- Each decision is one row of either the register or the rejections, and they have no other rows but their headers and the standing holdings. The CSV reads back as those rows, whatever text is in them, apart from the `'` that keeps a cell from running as a formula. No cell can run as one.
+- Each decision is one row of either the register or the rejections. Their only other rows are the headers and the standing holdings.
+- No cell can run as a spreadsheet's formula. Apart from the `'` that prevents it, each cell reads back unchanged, whatever text is in it.
 - The tally lists each region that has a filing once, in order, with the number of its filings that were admitted and rejected. The regions add up to the whole.
-- The printed counts are those of the same rows, and are printed only once the save has succeeded.
-- Reports are only saved from an audit that succeeded, and nothing but that save changes a file. A save that succeeds was given all three, each under its own name, and it's never given leave to replace a folder.
-- Once the command line is accepted, main returns 0 exactly if the save succeeded.
+- The printed counts agree with the reports, and are printed only once the save has succeeded.
+- Reports are only saved from an audit that succeeded, and nothing but that save changes a file. A save that succeeds was given all three reports, each under its own name. The audit never asks it to replace a folder.
+- Once the command line is accepted, the exit code is 0 exactly if the save succeeded.
 
 The index, after every submission (src/contest.stet and src/occupancy.stet):
 - No admitted filing is too close to another holding on its channel, and each channel's holdings are those that date order would give.
@@ -89,7 +92,8 @@ If one of these fails, which would take a bug, the audit panics before it saves 
 
 ## What's only tested
 - Reading the table and each filing's fields, and taking the bytes that settle a tie from the file's name. The ties include names that differ in case, aren't ASCII or aren't UTF-8.
-- Reading `--quarter` and each list of surrenders, and that the table is read from the file that `--bands` names.
+- Reading the command line, including `--quarter`, and that every `--register` and `--surrendered` on it is kept, in order.
+- Reading the names in each list of surrenders, and that the table and the filings come from the file and the folder that were given.
 - That a register which an audit wrote is accepted by the next, with each `'` as it was, and which other registers are refused as malformed.
 - That such a register is accepted in parts too, and gives the same reports.
 - That hidden entries are looked at too, and which of them are skipped.
