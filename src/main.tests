@@ -447,7 +447,7 @@ test "a fault in one of the lists is reported with that file's name" with scenar
   })
 }
 
-// The rest are the owner's worked examples, which share a table of bands and a radius.
+// The rest are the owner's worked examples, which share a table of bands.
 fn with_national_bands(scene: fn()) {
   bands = "band,coordination_distance\nFM,20000\nUHF,8000\n"
   scenarios.run(main, autostart: false, files: [("bands.csv", bands)], scene)
@@ -461,10 +461,11 @@ fn submit_form(
   filed: Str,
   band: Str = "FM",
   channel: Int = 7,
+  radius: Int = 15_000,
 ) {
   write_file(path, """
     \{"region": "{region}", "band": "{band}", "channel": {channel}, "easting": {easting},
-     "northing": {northing}, "radius": 15000, "filed": "{filed}"}
+     "northing": {northing}, "radius": {radius}, "filed": "{filed}"}
     """)
 }
 
@@ -625,5 +626,44 @@ test "the first office's names are taken, and a faulty office is named" with sce
     write_register("east.csv", ["garry.json,East,FM,9,600000,300000,-1,2026-07-01"])
     expect run_command("{command} --register north.csv --register east.csv --register south.csv")
       == refusal(2, ["--register east.csv: radius: must be at least 0, on line 2"])
+  })
+}
+
+// On these, the right answer is 3 admitted, with brack.json rejected.
+fn with_example_filings(scene: fn()) {
+  with_national_bands(() => {
+    submit_form("in/ashby.json", "Midlands", 400_000, 300_000, "2026-10-02")
+    submit_form("in/brack.json", "Midlands", 440_000, 300_000, "2026-10-09")
+    submit_form("in/colne.json", "East", 480_000, 300_000, "2026-11-20")
+    submit_form("in/dunmow.json", "East", 480_000, 300_000, "2026-12-01", "UHF", 21, radius: 30_000)
+    scene()
+  })
+}
+
+test "an option that takes one value can't be given twice, even with the same" with scenarios {
+  with_example_filings(() => {
+    write_file("other.csv", "band,coordination_distance\nFM,20\nUHF,8000\n")
+    (option, value) = each(
+      ("--bands", each("bands.csv", "other.csv")),
+      ("--out", each("out", "other")),
+      ("--quarter", each("2026-Q4", "2027-Q1")),
+    )
+    (line, repeat) = ("{command} --quarter 2026-Q4", option + each(" ", "=") + value)
+    refused = run_command(each("{line} {repeat}", "{repeat} {line}"))
+    expect refused.exit_code == 2 and refused.stdout == ""
+    expect refused.stderr.contains("{option} was given twice")
+    expect read_file("out/register.csv") is none and read_file("other/register.csv") is none
+  })
+}
+
+test "a second folder of filings is refused, and a second register isn't" with scenarios {
+  with_example_filings(() => {
+    expect run_command(each("in {command}", "{command} in", "{command} -- in")).exit_code == 2
+    write_register("north.csv", ["elgin.json,North,FM,7,320000,860000,15000,2026-07-01"])
+    write_register("south.csv", ["frome.json,South,UHF,21,480000,250000,15000,2026-07-02"])
+    expect run_command("{two_registers} --quarter 2026-Q4") == printed([
+      "4 filings: 2 admitted, 2 rejected",
+      "register: 2 before, 0 surrendered, 2 added, 4 now",
+    ])
   })
 }
