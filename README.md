@@ -23,7 +23,7 @@ Three options tie an audit to its quarter, and to the audits before it:
 - `--surrendered FILE` needs `--register`. It's a CSV file whose column `filing` names the licences that have ended, as the register spells them. They leave before anything is decided, and aren't checked against the table or for clashes. Other columns are ignored. A name that isn't in the register, or is listed twice, is refused.
 - `--quarter 2027-Q1` makes any filing that's dated outside that calendar quarter a bad filing.
 
-`--register` and `--surrendered` may each be given any number of times:
+Giving `--bands`, `--out` or `--quarter` twice is refused, even with the same value. `--register` and `--surrendered` may each be given any number of times:
 
     --register north.csv --register south.csv --surrendered a.csv --surrendered b.csv
 
@@ -92,7 +92,7 @@ If one of these fails, which would take a bug, the audit panics before it saves 
 
 ## What's only tested
 - Reading the table and each filing's fields, and taking the bytes that settle a tie from the file's name. The ties include names that differ in case, aren't ASCII or aren't UTF-8.
-- Reading the command line, including `--quarter`, and that every `--register` and `--surrendered` on it is kept, in order.
+- Reading the command line, including `--quarter`, that every `--register` and `--surrendered` on it is kept, in order, and that no other option can be repeated.
 - Reading the names in each list of surrenders, and that the table and the filings come from the file and the folder that were given.
 - That a register which an audit wrote is accepted by the next, with each `'` as it was, and which other registers are refused as malformed.
 - That such a register is accepted in parts too, and gives the same reports.

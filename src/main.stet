@@ -100,7 +100,7 @@ fn main() -> u8 {
   // Apart from --help and wrong options, the exit code is 0 exactly if the reports were saved.
   claim (result == 0) == (save_reports returned _) or cli.report called
 
-  options = cli.read<Options>("filing-audit") catch e { return cli.report(e) }
+  options = cli.read<Options>("filing-audit", reject_repeats: true) catch e { return cli.report(e) }
   run(options) catch failure {
     return io.report(failure.exit.code, complaint(failure.message))
   }
