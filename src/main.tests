@@ -667,3 +667,17 @@ test "a second folder of filings is refused, and a second register isn't" with s
     ])
   })
 }
+
+test "a thousands separator can't shrink a distance, but a spare column is allowed" with scenarios {
+  with_example_filings(() => {
+    columns = "band,coordination_distance,note"
+    write_file("bands.csv", "{columns}\nUHF,8000,agreed in 2019\nFM,20,000\n")
+    expect run_command(command) == refusal(2, [
+      `--bands: the distance of the band "FM" seems to have a thousands separator, on line 3`,
+    ])
+    expect read_file("out/register.csv") is none
+
+    write_file("bands.csv", "{columns}\nFM,20000,100\nUHF,500,2019\n")
+    expect run_command(command) == printed(["4 filings: 3 admitted, 1 rejected"])
+  })
+}
