@@ -95,3 +95,48 @@ test "a damaged filing is read or refused, and never panics" (position: u16, new
   _ = parse_filing("f", contents, parse_bands(table_text)) catch Invalid(_) { return }
   expect new_byte is not none
 }
+
+type SpareColumns = Int where 0 <= it <= 3
+
+// A table of one band, with `cells` from the distance's column on, and the rest of the row blank.
+fn table_with(cells: [Str], spare: SpareColumns) -> Text {
+  var header: List<Text> = ["coordination_distance"], row = cells.map(cell => "{cell}")
+  header.extend([each("note", ""), "source", "year"][..spare].map(name => "{name}"))
+  row.grow_to(header.size, "")
+  if each(true, false) {
+    (header, row) = (["band"] + header, ["FM"] + row)
+  } else {
+    (header, row) = (header + ["band"], row + ["FM"])
+  }
+
+  separator = each(",", " , ")
+  "{header.join(separator)}\n{row.join(separator)}\n"
+}
+
+test "a distance that's written with commas is read in full or refused" (
+  number: u32,
+  spare: SpareColumns,
+) {
+  distance = Int(number) * each(1, 1_000)
+  written = each("", "+") + distance.with_commas()
+  bands = parse_bands(table_with(written.split(',').list(), spare)) catch Invalid(_) {
+    expect distance >= 1_000
+    return
+  }
+
+  expect bands.distances == Map.of_pairs([("FM", distance)])
+}
+
+test "a note beside a distance is ignored, unless it could be the rest of the number" {
+  (distance, note) = each(
+    ("1000", "000"),
+    ("0020", "100"),
+    ("20", each("", "00", "2019", "1.5", "-10", "10a", "abc")),
+  )
+  expect parse_bands(table_with([distance, note, "123"], 2)).distances["FM"] == distance.to_int()
+}
+
+test "three digits may come before a distance, or after it as the band's name" {
+  expect parse_bands("band,note,coordination_distance\nFM,100,20\n").distances["FM"] == 20
+  expect parse_bands("coordination_distance, band, note\n20,700,100\n").distances["700"] == 20
+}
