@@ -681,3 +681,21 @@ test "a thousands separator can't shrink a distance, but a spare column is allow
     expect run_command(command) == printed(["4 filings: 3 admitted, 1 rejected"])
   })
 }
+
+test "a hidden filing with a mistake in it is bad, and other hidden files aren't" with scenarios {
+  with_example_filings(() => {
+    write_file("in/.DS_Store", "Bud1\n")
+    write_file("in/._ashby.json", "Mac OS X\n")
+    write_file("in/.sync.json", `{"version": 2}`)
+    expect run_command("in --bands bands.csv --out first")
+      == printed(["4 filings: 3 admitted, 1 rejected"])
+
+    scenarios.remove_file("in/ashby.json")
+    submit_form("in/.ashby.json", "Midlands", 400_000, 300_000, "2026-10-02", band: "fm")
+    expect run_command(command) == refusal(1, [
+      `".ashby.json": looks like a filing, but its name begins with a dot`,
+      "1 filing can't be used, so nothing was written",
+    ])
+    expect read_file("out/register.csv") is none
+  })
+}
