@@ -125,3 +125,69 @@ test "every bad filing is reported, and hidden files that aren't filings are ski
 
   panic("the audit should have failed")
 }
+
+// The names of the bad filings, in a folder with just this hidden file.
+fn bad_names_with_hidden(contents: Str) -> List<Text> {
+  io.make_folders("in")
+  io.save("in/.hidden", contents)
+  _ = audit() catch BadFilings(bad) { return bad.all.map(filing => copy filing.name) }
+  []
+}
+
+table Key  | spelling: Str | is_of_a_filing: Bool = true {
+  region   | "region"
+  band     | "band"
+  channel  | "channel"
+  easting  | "easting"
+  northing | "northing"
+  radius   | "radius"
+  filed    | "filed"
+  escaped  | `\u0062and`
+  other    | "version"     | false
+  similar  | "bands"       | false
+  capital  | "Band"        | false
+}
+
+type Value = null | number | huge | word | half_a_pair | field_name | inner_filing | deep_list
+
+fn Value.text(self) -> Text {
+  match self {
+    :null => "null"
+    :number => "-7.5"
+    :huge => "1e999"
+    :word => `"fm"`
+    :half_a_pair => `"\ud800"`
+    :field_name => `"band"`
+    :inner_filing => form_of(filing_at("inner", 0, day: 1))
+    :deep_list => "[".repeat(200) + "]".repeat(200)
+  }
+}
+
+type Members = List<(Key, Value)> where it.size <= 4
+
+fn object_of(members: Members) -> Text {
+  "\{" + members.map(((key, value)) => "\"{key.spelling}\": {value.text()}").join(", ") + "}"
+}
+
+// A key may be repeated, too.
+test "a hidden object is bad exactly if it has a filing's field, whatever the values" (
+  members: Members,
+) {
+  bad = bad_names_with_hidden(each("", " \n", "\u{feff}") + object_of(members))
+  if members.any(((key, _)) => key.is_of_a_filing) {
+    expect bad == [".hidden"]
+  } else {
+    expect bad.is_empty()
+  }
+}
+
+test "any one of a filing's fields is enough to make a hidden object bad" {
+  key = each(Key.all)
+  expect bad_names_with_hidden(object_of([(key, :null)])).has(".hidden") == key.is_of_a_filing
+}
+
+test "a hidden file that isn't a JSON object is skipped" {
+  form = form_of(filing_at("f", 0, day: 1))
+  contents = each("", `"band"`, "[{form}]", form + form, form.replace("}", ""), "// note\n{form}")
+  expect bad_names_with_hidden(contents).is_empty()
+}
