@@ -2,6 +2,7 @@
 
 ## Open questions about the spec
 - **What if two registers have the same name, or holdings that are too close to each other?** The ticket only has each register checked by itself, and wants every row in the new one. That would break rule 2 or 7, and the next audit would refuse the result. So today the audit is refused with exit code 2, and names both files. Surrendering either holding settles a clash. A repeated name is refused even if the rows are identical or it's surrendered, since one surrender could otherwise end two offices' licences.
+- **What about a hidden file over 64 MiB?** A hidden object with a filing's field should be a bad filing, but no file that large is read, so it's skipped whatever it holds. Refusing them all would stop an audit for a large hidden backup.
 
 ## Rules that must always hold
 1. Two areas count as far enough apart exactly when the squared distance between their sites exceeds the square of the two radii plus the coordination distance.
@@ -19,7 +20,7 @@
 - If two clashing filings have the same date, the file name that sorts first, byte by byte, wins.
 - Channels are numbered within a band, so channel 21 in one band never clashes with channel 21 in another.
 - A filing or a table of bands over 64 MiB is refused.
-- An entry whose name begins with a dot is a bad filing if it can't be read, or if it holds a filing that's well formed and names a band in the table, whatever its date. Any other hidden entry is skipped, even a filing with a mistake in it.
+- In a hidden file, only the fields of the outermost object count, and they're compared as they're spelled, so `Band` isn't one of a filing's.
 - Every entry in the folder that isn't hidden is a filing, whatever its extension. A subfolder, a pipe or a link that leads out of the folder is a bad filing.
 - A filing needs all seven fields. Any others, such as the licensee's name, are ignored.
 - A channel is a whole number from 0 up. A radius or a distance may be 0, and a coordinate may be negative.

@@ -13,6 +13,8 @@ Each filing is one JSON file, and is known by its file name. Lengths are whole m
     {"region": "Midlands", "band": "FM", "channel": 7, "easting": 400000, "northing": 300000,
      "radius": 15000, "filed": "2026-10-02"}
 
+A file whose name begins with a dot is hidden, and is never decided. It's a bad filing if it holds a JSON object with any of those seven fields, whatever the values, or if it can't be read. Every other hidden entry is skipped. That includes a file that isn't valid JSON in UTF-8, such as a filing that's cut short, and one over 64 MiB, which is too large to look into.
+
 `--bands` is a CSV file with the columns `band` and `coordination_distance`, and any others are ignored. The distances in example/ are made up.
 
 Write a distance with no thousands separator. A row is refused if its distance has at most three digits and the next cell, in a column that's ignored, is exactly three digits, as in `FM,20,000`. Spaces around the cells make no difference. If that cell really is a note, move its column or write the distance as `0020`. No other split is noticed: `FM,20,000 m` is read as 20 metres, and so is `FM,1,020` if the spare column comes before the distance.

@@ -109,13 +109,19 @@ fn audit_entry(folder: Path, name: Str, bands: Bands, quarter: Quarter?) -> BadF
   }
 
   is_hidden = name.starts_with(".")
-  filing = read_filing(folder, name, bands) catch e {
+  contents = read_entry(folder, name) catch e {
     return match e {
       // Other programs leave hidden files, and an editor's lock is a link that leads nowhere.
       Invalid(_) | io.Error { reason: :missing, .. } if is_hidden => none
       Invalid(invalid) => BadFiling { name, reason: invalid.reason }
       io.Error(failure) => BadFiling { name, reason: "{failure.reason}" }
     }
+  }
+
+  filing = formats.parse_filing(name, contents, bands) catch e {
+    if not is_hidden { return BadFiling { name, reason: e.reason } }
+    if not formats.has_filing_field(contents) { return none }
+    return BadFiling { name, reason: "looks like a filing, but its name begins with a dot" }
   }
 
   // It may be a real filing, or a copy that would beat its original, so the auditor has to say.
@@ -132,14 +138,12 @@ fn audit_entry(folder: Path, name: Str, bands: Bands, quarter: Quarter?) -> BadF
   none
 }
 
-fn read_filing(folder: Path, name: Str, bands: Bands) -> Filing {
+fn read_entry(folder: Path, name: Str) -> List<u8> {
   path: Path = "{folder}/{name}"
 
   // Reading a named pipe would wait forever.
   if io.stat(path) is some(stat) and stat.kind != :file { fail Invalid { reason: "isn't a file" } }
-  contents = io.read(path, formats.max_file_bytes) catch io.Error { reason: :too_large, .. } {
+  io.read(path, formats.max_file_bytes) catch io.Error { reason: :too_large, .. } {
     fail Invalid { reason: "is larger than {formats.max_file_mib} MiB" }
   }
-
-  formats.parse_filing(name, contents, bands)
 }

@@ -77,6 +77,15 @@ data Form is Json {
   filed: time.Date,
 }
 
+// Returns true for a JSON object that has any of a form's fields, whatever else is wrong with it.
+pub fn has_filing_field(contents: [u8]) -> Bool {
+  lenient = json.Options { allow_duplicates: true, keep_deeper_raw: true }
+  document = json.parse_with(contents, lenient) catch _ { return false }
+  ["region", "band", "channel", "easting", "northing", "radius", "filed"].any(
+    field => document.root().get(field) is not none
+  )
+}
+
 pub fn parse_filing(name: Str, contents: [u8], bands: Bands) -> Filing {
   claim if succeeds {
     result.name == name and bands.distances.has(result.channel.band)
