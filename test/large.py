@@ -40,6 +40,11 @@ def pile(size):
     return [filing(i, 0, size, size - i) for i in range(size)]
 
 
+def grid(size):
+    """A planned network, numbered row by row and filed on one day."""
+    return [filing(i % 70 * 1000, i // 70 * 1000, 1200, 0) for i in range(size)]
+
+
 def clash(a, b):
     reach = a["radius"] + b["radius"] + DISTANCES[a["band"]]
     return (a["easting"] - b["easting"]) ** 2 + (a["northing"] - b["northing"]) ** 2 <= reach ** 2
@@ -155,6 +160,7 @@ with open("bands.csv", "w", newline="") as bands:
 check("quarter", numbered(quarter(20_000, random.Random(1))))
 check("pile", numbered(pile(5_000)))
 check("chain", numbered(chain(5_000)))
+check("grid", numbered(grid(5_000)))
 check("ties", ties(1_000, random.Random(2)))
 standing = granted(100_000, random.Random(3))
 check("standing", numbered(quarter(5_000, random.Random(4))), standing,

@@ -2,7 +2,9 @@
 """Checks that the built program, $PROGRAM, takes about as long on a crowded channel whose filings
 are in order as on the same ones shuffled. It compares processor time, which other load hardly
 changes."""
+import datetime
 import json
+import math
 import os
 import random
 import resource
@@ -15,8 +17,35 @@ def grid(size, width):
     return [(i % width * 1000, i // width * 1000) for i in range(size)]
 
 
+def scattered(size):
+    """Random sites, from south to north."""
+    rng = random.Random(3)
+    sites = [(rng.randrange(80_000), rng.randrange(140_000)) for _ in range(size)]
+    return sorted(sites, key=lambda site: site[1])
+
+
+def outward(size, width):
+    """A grid that grows from its middle."""
+    middle = width * 500
+    return sorted(grid(size, width), key=lambda site: math.dist(site, (middle, middle)))
+
+
 def by_name(sites):
     return [(site, "2026-10-01") for site in sites]
+
+
+def by_date(sites):
+    """The dates rise through a quarter, and the names are in no order."""
+    start = datetime.date(2026, 10, 1)
+    filings = [(site, str(start + datetime.timedelta(days=92 * i // len(sites))))
+               for i, site in enumerate(sites)]
+    return random.Random(2).sample(filings, len(filings))
+
+
+def against_names(sites):
+    """Each site has a date of its own, and the first name has the last date."""
+    start = datetime.date(1990, 1, 1)
+    return [(site, str(start + datetime.timedelta(days=i))) for i, site in enumerate(sites)][::-1]
 
 
 def seconds_used():
@@ -53,6 +82,12 @@ def check(label, filings, shuffled_seconds):
 
 with open("bands.csv", "w") as bands:
     bands.write("band,coordination_distance\nFM,1000\n")
+
+layouts = dict(rows=grid(10_000, 100), scattered=scattered(10_000), outward=outward(10_000, 100))
+for layout, sites in layouts.items():
+    shuffled_seconds = time_shuffled(sites)
+    for order in [by_name, by_date, against_names]:
+        check(f"{layout}, {order.__name__}", order(sites), shuffled_seconds)
 
 network = grid(20_000, 160)
 printed = check("a planned network", by_name(network), time_shuffled(network))
