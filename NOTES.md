@@ -15,6 +15,7 @@
 8. Auditing successive quarters, with one table and no surrenders, ends in the same register as one audit of all their filings.
 9. A register that an audit wrote gives the same reports when it's cut into parts, each with the header, that are given in order.
 10. No value on the command line is silently dropped.
+11. A folder takes about as long to audit however its filings are named or dated.
 
 ## Other rules
 - If two clashing filings have the same date, the file name that sorts first, byte by byte, wins.

@@ -1,6 +1,6 @@
 # Nationwide Filing Audit
 
-Audits a folder of radio licence filings. Two holdings may share a channel only if the gap between their service areas exceeds the band's coordination distance, and in a clash the earlier filing wins, unless the other is already in the register. A worker on each core reads and checks filings, and one task owns the index of holdings.
+Audits a folder of radio licence filings. Two holdings may share a channel only if the gap between their service areas exceeds the band's coordination distance, and in a clash the earlier filing wins, unless the other is already in the register. A worker on each core reads and checks filings. The workers then submit them, in date order on each channel, to the one task that owns the index of holdings.
 
     stet build
     tmp/main example/filings --bands example/bands.csv --out tmp/reports
@@ -59,7 +59,8 @@ Below, the index is the record of who holds each channel, and workers submit fil
 
 Reading (src/main.stet and src/audit.stet):
 - No file is read without a limit on its size. That the limit is 64 MiB is only tested.
-- A worker submits only the filing that it parsed, unchanged. If an entry parses as a filing, the worker submits it or reports it as bad, whatever its name.
+- Only filings that were parsed are submitted, unchanged. If an entry parses as a filing, it's submitted or the audit fails, whatever its name.
+- A worker submits the filings that it's given in date order. That it's given all of a channel's, which keeps a crowded channel quick, is only tested.
 - No filing that's dated outside the quarter is submitted, and no decision is saved for a filing that has the name of a holding in any of the registers, even a surrendered one.
 
 The standing holdings (src/registers.stet, src/standing.stet and src/main.stet):
@@ -104,5 +105,6 @@ If one of these fails, which would take a bug, the audit panics before it saves 
 - That each submitted filing reaches the index unchanged, and that an audit of good filings succeeds. Simulations vary the order of tasks and fail the disk. They check that no holdings clash at any step, and that concurrent calls get the answers of some sequential order.
 - The wording of the headers, and that each is above the right column.
 - That the reports' text reaches the folder that `--out` names. Whole audits of up to 20,000 filings, or 100,000 standing holdings in up to 1,000 registers, are compared with a plain, sequential one.
+- That a crowded channel takes about as long in order, by name or by date, as it does shuffled.
 - That the three reports appear together or not at all, through a kill, a power cut, a full disk or a second run, and replace nothing.
 - Which exit code each failure gets, and the messages, including which files they name.

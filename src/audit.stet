@@ -1,11 +1,11 @@
-// Audits a folder. A worker on each core reads and checks filings, and submits them to the owner.
+// Audits a folder. A worker on each core reads and checks filings. Once all of them are read, the
+// workers submit them to the owner.
 import cores
 import io
-import random
 import server/mailbox
 import ./admissions { Admissions }
 import ./contest { Decision }
-import ./filings { Bands, Filing }
+import ./filings { Bands, Filing, comes_first }
 import ./formats { Invalid }
 import ./quarters { Quarter, is_in_quarter }
 import ./rules { has_distinct_names, is_right }
@@ -15,6 +15,17 @@ pub data BadFiling { name: Text, reason: Text }
 
 // Leaving a filing out could give its channel to a later one, so one bad filing fails the audit.
 pub data BadFilings { all: List<BadFiling> }
+
+// What a worker found in one of the folder's entries.
+type Finding = good(Filing) | bad(BadFiling) | skipped
+
+fn Finding.filing(self) -> Filing? {
+  if self is :good(filing) { filing } else { none }
+}
+
+fn Finding.problem(self) -> BadFiling? {
+  if self is :bad(problem) { problem } else { none }
+}
 
 // Returns a decision for each filing in `folder`, in order of precedence.
 pub fn audit_folder(
@@ -36,6 +47,16 @@ pub fn audit_folder(
     if quarter is some(audited) { is_in_quarter(sent.filed, audited) }
   }
 
+  // What's submitted is just as it was parsed, and no entry's filing is left out.
+  claim before admissions.submit(sent) { formats.parse_filing returned sent }
+  claim if succeeds {
+    any submit_all(filings) returned _ {
+      any io.list_names returned listed {
+        every name in listed { is_skipped_or_in(filings, name) }
+      }
+    }
+  }
+
   // Each entry in the folder is decided once, unless it's hidden, and nothing else is.
   claim if succeeds {
     any io.list_names(path) returned listed {
@@ -47,28 +68,98 @@ pub fn audit_folder(
     }
   }
 
-  (entries, taken) = (io.list_names(folder), standing.names())
-  repeated = entries.filter(name => taken.has(name))
-  unseen = entries.filter(name => not taken.has(name))
+  entries = io.list_names(folder)
+  filings = check_entries(folder, entries, bands, standing.names(), quarter)
   with Admissions = mailbox.new() {
-    (problems, index) = admissions.with_owner(bands, standing.holdings, () => {
-      cores.map(shuffled(unseen), name => audit_entry(folder, name, bands, quarter))
-    })
-
-    bad_filings = problems.filter_map(problem => problem) + repeated.map(name => BadFiling {
-      name,
-      reason: "has the name of a holding in the register",
-    })
-
-    if not bad_filings.is_empty() {
-      fail BadFilings { all: bad_filings.sorted_by(bad => bad.name[..]) }
-    }
-
+    (_, index) = admissions.with_owner(bands, standing.holdings, () => submit_all(filings))
     decisions = index.decisions()
     names = entries.filter(name => not name.starts_with("."))
     if not decides_each_once(decisions, names) { panic("a filing was lost or decided twice") }
     decisions
   }
+}
+
+spec fn is_skipped_or_in(filings: [Filing], name: Text) -> Bool {
+  any check_entry(_, checked) returned finding {
+    checked == name and (finding is :skipped or (finding is :good(filing) and filings.has(filing)))
+  }
+}
+
+// Returns the filings in `entries`, or fails with all the bad ones.
+fn check_entries(
+  folder: Path,
+  entries: [Text],
+  bands: Bands,
+  taken: Set<Text>,
+  quarter: Quarter?,
+) -> List<Filing> {
+  claim if succeeds {
+    every name in entries { not taken.has(name) and is_skipped_or_in(result, name) }
+  }
+
+  claim if succeeds {
+    every filing in result { formats.parse_filing returned filing }
+  }
+
+  claim if succeeds and quarter is some(audited) {
+    every filing in result { is_in_quarter(filing.filed, audited) }
+  }
+
+  findings = cores.map(entries, name => check_entry(folder, name, bands, taken, quarter))
+  prove every place, name in entries {
+    any check_entry(_, checked) returned finding { checked == name and finding == findings[place] }
+  }
+
+  prove every place, name in entries {
+    if taken.has(name) { findings[place] is :bad(_) }
+  }
+
+  bad_filings = findings.filter_map(Finding.problem)
+  if not bad_filings.is_empty() {
+    fail BadFilings { all: bad_filings.sorted_by(bad => bad.name[..]) }
+  }
+
+  prove every finding in findings { finding is not :bad(_) }
+  filings = findings.filter_map(Finding.filing)
+  prove every finding in findings {
+    if finding is :good(found) { filings.has(found) and formats.parse_filing returned found }
+  }
+
+  filings
+}
+
+// Each channel's filings go through one worker, so that they reach the index in order.
+fn submit_all(filings: [Filing]) {
+  claim before admissions.submit(sent) { filings.has(sent) }
+  claim if succeeds {
+    every filing in filings { admissions.submit(filing) returned _ }
+  }
+
+  by_channel = filings.group_by(filing => copy filing.channel).values()
+  prove every filing in filings {
+    any rivals in by_channel { rivals.has(filing) }
+  }
+
+  _ = cores.map(by_channel, rivals => submit_in_order(rivals))
+  prove every rivals in by_channel {
+    every filing in rivals { admissions.submit(filing) returned _ }
+  }
+}
+
+// The order can't change the result, but it can change the work. A filing that arrives after later
+// ones may overturn every decision behind it, and on a grid that's common even in a random order.
+fn submit_in_order(take rivals: List<Filing>) {
+  claim before admissions.submit(sent) { (old rivals).has(sent) }
+  claim if succeeds {
+    every filing in old rivals { admissions.submit(filing) returned _ }
+  }
+
+  claim before admissions.submit(sent) {
+    every admissions.submit(earlier) returned _ { not comes_first(sent, earlier) }
+  }
+
+  rivals.sort_with((a, b) => a.precedes(b))
+  for filing in rivals { _ = admissions.submit(filing) }
 }
 
 // A proof can't follow a filing through the mailbox, so each audit checks what came out of it.
@@ -90,53 +181,58 @@ fn decides_each_once(decisions: [Decision], names: [Text]) -> Bool {
   decisions.map(decision => copy decision.filing.name).sorted() == names.sorted()
 }
 
-// The order can't change the result, but it can change the work. If a chain of neighbours arrived
-// latest first, each of them would overturn every decision so far.
-fn shuffled(take names: List<Text>) -> List<Text> {
-  var rng = random.new(Random.below(Int.max_value()))
-  rng.shuffle(edit names)
-  names
-}
-
 // Returns a problem and doesn't fail with it, so that the other workers go on to find the rest.
-fn audit_entry(folder: Path, name: Str, bands: Bands, quarter: Quarter?) -> BadFiling? {
-  // What's submitted is this entry's filing, just as it was parsed.
-  claim before admissions.submit(sent) { sent.name == name and formats.parse_filing returned sent }
+fn check_entry(
+  folder: Path,
+  name: Str,
+  bands: Bands,
+  taken: Set<Text>,
+  quarter: Quarter?,
+) -> Finding {
+  // What's found is this entry's filing, just as it was parsed.
+  claim if result is :good(found) { found.name == name and formats.parse_filing returned found }
+  claim if result is :good(found) and quarter is some(audited) {
+    is_in_quarter(found.filed, audited)
+  }
 
-  // An entry that holds a filing is submitted or reported, whatever its name.
-  claim if succeeds and result is none {
-    formats.parse_filing never returned _ or admissions.submit returned _
+  claim if taken.has(name) { result is :bad(_) }
+
+  // An entry that holds a filing is never skipped, whatever its name.
+  claim if result is :skipped { formats.parse_filing never returned _ }
+
+  if taken.has(name) {
+    return refusal(name, "has the name of a holding in the register")
   }
 
   is_hidden = name.starts_with(".")
   contents = read_entry(folder, name) catch e {
     return match e {
       // Other programs leave hidden files, and an editor's lock is a link that leads nowhere.
-      Invalid(_) | io.Error { reason: :missing, .. } if is_hidden => none
-      Invalid(invalid) => BadFiling { name, reason: invalid.reason }
-      io.Error(failure) => BadFiling { name, reason: "{failure.reason}" }
+      Invalid(_) | io.Error { reason: :missing, .. } if is_hidden => :skipped
+      Invalid(invalid) => refusal(name, invalid.reason)
+      io.Error(failure) => refusal(name, "{failure.reason}")
     }
   }
 
   filing = formats.parse_filing(name, contents, bands) catch e {
-    if not is_hidden { return BadFiling { name, reason: e.reason } }
-    if not formats.has_filing_field(contents) { return none }
-    return BadFiling { name, reason: "looks like a filing, but its name begins with a dot" }
+    if not is_hidden { return refusal(name, e.reason) }
+    if not formats.has_filing_field(contents) { return :skipped }
+    return refusal(name, "looks like a filing, but its name begins with a dot")
   }
 
   // It may be a real filing, or a copy that would beat its original, so the auditor has to say.
   if is_hidden {
-    return BadFiling { name, reason: "is a filing, but its name begins with a dot" }
+    return refusal(name, "is a filing, but its name begins with a dot")
   }
 
   if quarter is some(audited) and not audited.has(filing.filed) {
-    return BadFiling { name, reason: "is dated {filing.filed}, which is outside {audited}" }
+    return refusal(name, "is dated {filing.filed}, which is outside {audited}")
   }
 
-  // The answer is only provisional, so the decisions are taken from the final index.
-  _ = admissions.submit(filing)
-  none
+  :good(filing)
 }
+
+fn refusal(name: Str, reason: Str) -> Finding { :bad(BadFiling { name, reason }) }
 
 fn read_entry(folder: Path, name: Str) -> List<u8> {
   path: Path = "{folder}/{name}"
