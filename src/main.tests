@@ -699,3 +699,44 @@ test "a hidden filing with a mistake in it is bad, and other hidden files aren't
     expect read_file("out/register.csv") is none
   })
 }
+
+const folder_changed = "the folder of filings changed during the audit, so nothing was written"
+
+// The audit has listed the folder, and waits at its last filing while `change` runs.
+fn audit_during(change: fn()) -> CommandResult {
+  scenarios.set_disk_fault(:stalled("in/c.json"))
+  process = scenarios.start_command(command)
+  scenarios.wait(1s)
+  scenarios.set_disk_fault(:ok)
+  change()
+  exit_code = process.wait_for_exit(10s) else panic("the audit ends")
+  CommandResult { exit_code, stdout: process.stdout(), stderr: process.stderr() }
+}
+
+test "a filing that's added during the audit isn't left out" with scenarios {
+  with_tool(() => {
+    expect audit_during(() => write_file("in/d.json", form_of(filing_at("d", 90, day: 4))))
+      == refusal(2, [folder_changed])
+    expect read_file("out/register.csv") is none
+  })
+}
+
+test "a folder that's swapped during the audit doesn't give a mix of both" with scenarios {
+  with_tool(() => {
+    expect audit_during(swap_folder) == refusal(2, [folder_changed])
+    expect read_file("out/register.csv") is none
+  })
+}
+
+// The new folder has the same names, and later dates.
+fn swap_folder() {
+  for name in ["a.json", "b.json", "c.json"] {
+    form = read_file("in/{name}") else panic("it's there")
+    write_file("next/{name}", form.replace("-01-", "-02-"))
+  }
+
+  scenarios.main_host().run_function(() => {
+    io.rename("in", "former")
+    io.rename("next", "in")
+  })
+}
