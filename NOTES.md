@@ -16,6 +16,7 @@
 9. A register that an audit wrote gives the same reports when it's cut into parts, each with the header, that are given in order.
 10. No value on the command line is silently dropped.
 11. A folder takes about as long to audit however its filings are named or dated.
+12. The reports are of the folder as it stood at one moment, within README.md's limit, or nothing is written.
 
 ## Other rules
 - If two clashing filings have the same date, the file name that sorts first, byte by byte, wins.

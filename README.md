@@ -37,6 +37,15 @@ Giving `--bands`, `--out` or `--quarter` twice is refused, even with the same va
 
 The new register is always one file, and is written even if it's over 64 MiB. It can then be given to the next audit in parts: cut it between rows, begin each part with the header, and give the parts in order. The reports are the same as for the whole.
 
+## A folder that changes
+The reports are of the folder as it stood at one moment. The audit lists the folder after it has read the table, the registers and the lists of surrenders, and again once the filings are decided. If a filing has been added, removed, rewritten or replaced in between, it says that the folder changed, exits with 2 and writes nothing. Hidden entries that are skipped don't count.
+
+It goes by each file's identity, size and times, and doesn't compare contents. So a new owner, permissions or hard link counts as a change too, and so does a rewrite with the same bytes, even by `cp -p`. It can't notice:
+- a rewrite that keeps the file's size and that the disk gives no new time. That can happen within one tick of the disk's clock after the last write (a few milliseconds, or 2 seconds on FAT), with a write through a memory mapping, or on a network drive that caches times
+- a filing that's added and removed again between the two listings, or a hidden one that goes before it's read
+- a change that comes after the second listing, or after that file was last looked at
+- a copy into the folder that's unfinished, but pauses for the whole audit
+
 ## Output
 | File | One row for each |
 |-|-|
@@ -46,7 +55,7 @@ The new register is always one file, and is written even if it's over 64 MiB. It
 
 With `--register`, a second line is printed, which counts all the files together, such as `register: 5 before, 1 surrendered, 2 added, 6 now`.
 
-The exit code is 0 once the reports are saved. It's 1 if any filing can't be used, 2 for a wrong option, folder, table of bands, register or list of surrenders, and 3 if the reports can't be saved. A 2 comes ahead of any bad filing. After a 1, every bad filing has been listed. After either, nothing is written.
+The exit code is 0 once the reports are saved. It's 1 if any filing can't be used, 2 for a wrong option, folder, table of bands, register or list of surrenders, or a folder that changed, and 3 if the reports can't be saved. A 2 comes ahead of any bad filing. After a 1, every bad filing has been listed. After either, nothing is written.
 
 On four cores, 20,000 filings over 60 channels take under a second. The time grows at least with the square of the filings on one channel, and 50,000 on a single channel take about half a minute. Memory grows with the names in `clashes_with`: if 5,000 filings each clash with the same 5,000 holdings, the rejections take 350 MB and the audit 2 GB. If memory runs out, the exit code is 102.
 
@@ -62,6 +71,7 @@ Reading (src/main.stet and src/audit.stet):
 - Only filings that were parsed are submitted, unchanged. If an entry parses as a filing, it's submitted or the audit fails, whatever its name.
 - A worker submits the filings that it's given in date order. That it's given all of a channel's, which keeps a crowded channel quick, is only tested.
 - No filing that's dated outside the quarter is submitted, and no decision is saved for a filing that has the name of a holding in any of the registers, even a surrendered one.
+- An audit only succeeds if, after the filings are decided, the folder has passed its check for changes. What that check notices is only tested.
 
 The standing holdings (src/registers.stet, src/standing.stet and src/main.stet):
 - If a register is accepted, each row after its header is one holding, in order and with a name of its own. The holding is written again as the same cells, apart from any `'` that keeps one from running as a formula. That's checked as each row is read, and the register is refused if a cell would change.
@@ -96,12 +106,13 @@ If one of these fails, which would take a bug, the audit panics before it saves 
 - Each filing that reaches the index names a band in the table.
 
 ## What's only tested
-- Reading the table and each filing's fields, and taking the bytes that settle a tie from the file's name. The ties include names that differ in case, aren't ASCII or aren't UTF-8.
+- Reading the table, including its rule on thousands separators, reading each filing's fields, and taking the bytes that settle a tie from the file's name. The ties include names that differ in case, aren't ASCII or aren't UTF-8.
 - Reading the command line, including `--quarter`, that every `--register` and `--surrendered` on it is kept, in order, and that no other option can be repeated.
 - Reading the names in each list of surrenders, and that the table and the filings come from the file and the folder that were given.
 - That a register which an audit wrote is accepted by the next, with each `'` as it was, and which other registers are refused as malformed.
 - That such a register is accepted in parts too, and gives the same reports.
-- That hidden entries are looked at too, and which of them are skipped.
+- Which hidden entries are skipped, apart from a well-formed filing, which never is.
+- That a change to the folder is noticed, or else leaves reports that are right for one version of it. Twelve kinds of change are tried before each of an audit's file operations.
 - That each submitted filing reaches the index unchanged, and that an audit of good filings succeeds. Simulations vary the order of tasks and fail the disk. They check that no holdings clash at any step, and that concurrent calls get the answers of some sequential order.
 - The wording of the headers, and that each is above the right column.
 - That the reports' text reaches the folder that `--out` names. Whole audits of up to 20,000 filings, or 100,000 standing holdings in up to 1,000 registers, are compared with a plain, sequential one.

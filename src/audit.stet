@@ -1,12 +1,15 @@
 // Audits a folder. A worker on each core reads and checks filings. Once all of them are read, the
 // workers submit them to the owner.
 import cores
+import file_details
 import io
 import server/mailbox
 import ./admissions { Admissions }
 import ./contest { Decision }
 import ./filings { Bands, Filing, comes_first }
 import ./formats { Invalid }
+import ./listings { Listing }
+import ./occupancy
 import ./quarters { Quarter, is_in_quarter }
 import ./rules { has_distinct_names, is_right }
 import ./standing { Standing }
@@ -15,6 +18,9 @@ pub data BadFiling { name: Text, reason: Text }
 
 // Leaving a filing out could give its channel to a later one, so one bad filing fails the audit.
 pub data BadFilings { all: List<BadFiling> }
+
+// The decisions might be right for no version of the folder, and so might a list of bad filings.
+pub data FolderChanged {}
 
 // What a worker found in one of the folder's entries.
 type Finding = good(Filing) | bad(BadFiling) | skipped
@@ -68,12 +74,22 @@ pub fn audit_folder(
     }
   }
 
-  entries = io.list_names(folder)
-  filings = check_entries(folder, entries, bands, standing.names(), quarter)
+  // The folder is looked at again once everything is decided.
+  claim if succeeds {
+    after occupancy.Index.decisions returned _ { check_unchanged returned _ }
+  }
+
+  listing = Listing.of(folder)
+  filings = check_entries(listing, bands, standing.names(), quarter) catch BadFilings(bad) {
+    check_unchanged(listing, bad.all, bands)
+    fail bad
+  }
+
   with Admissions = mailbox.new() {
     (_, index) = admissions.with_owner(bands, standing.holdings, () => submit_all(filings))
     decisions = index.decisions()
-    names = entries.filter(name => not name.starts_with("."))
+    check_unchanged(listing, [], bands)
+    names = listing.names.filter(name => not name.starts_with("."))
     if not decides_each_once(decisions, names) { panic("a filing was lost or decided twice") }
     decisions
   }
@@ -85,16 +101,15 @@ spec fn is_skipped_or_in(filings: [Filing], name: Text) -> Bool {
   }
 }
 
-// Returns the filings in `entries`, or fails with all the bad ones.
+// Returns the filings in `listing`, or fails with all the bad ones.
 fn check_entries(
-  folder: Path,
-  entries: [Text],
+  listing: Listing,
   bands: Bands,
   taken: Set<Text>,
   quarter: Quarter?,
 ) -> List<Filing> {
   claim if succeeds {
-    every name in entries { not taken.has(name) and is_skipped_or_in(result, name) }
+    every name in listing.names { not taken.has(name) and is_skipped_or_in(result, name) }
   }
 
   claim if succeeds {
@@ -105,12 +120,12 @@ fn check_entries(
     every filing in result { is_in_quarter(filing.filed, audited) }
   }
 
-  findings = cores.map(entries, name => check_entry(folder, name, bands, taken, quarter))
-  prove every place, name in entries {
+  findings = cores.map(listing.names, name => check_entry(listing, name, bands, taken, quarter))
+  prove every place, name in listing.names {
     any check_entry(_, checked) returned finding { checked == name and finding == findings[place] }
   }
 
-  prove every place, name in entries {
+  prove every place, name in listing.names {
     if taken.has(name) { findings[place] is :bad(_) }
   }
 
@@ -126,6 +141,24 @@ fn check_entries(
   }
 
   filings
+}
+
+// Fails if any entry has changed since `listing`, unless it was skipped and still would be.
+fn check_unchanged(listing: Listing, bad_filings: [BadFiling], bands: Bands) {
+  latest = Listing.of(listing.folder) catch io.Error {
+    reason: :missing | :not_folder | :denied,
+    ..,
+  } {
+    fail FolderChanged {}
+  }
+
+  bad_names = Set.of(bad_filings.map(bad => copy bad.name))
+  for name in listing.changes(latest) {
+    is_clutter = name.starts_with(".")
+      and not bad_names.has(name)
+      and check_entry(latest, name, bands, Set(), none) is :skipped
+    if not is_clutter { fail FolderChanged {} }
+  }
 }
 
 // Each channel's filings go through one worker, so that they reach the index in order.
@@ -183,34 +216,38 @@ fn decides_each_once(decisions: [Decision], names: [Text]) -> Bool {
 
 // Returns a problem and doesn't fail with it, so that the other workers go on to find the rest.
 fn check_entry(
-  folder: Path,
+  listing: Listing,
   name: Str,
   bands: Bands,
   taken: Set<Text>,
   quarter: Quarter?,
 ) -> Finding {
   // What's found is this entry's filing, just as it was parsed.
-  claim if result is :good(found) { found.name == name and formats.parse_filing returned found }
-  claim if result is :good(found) and quarter is some(audited) {
+  claim if succeeds and result is :good(found) {
+    found.name == name and formats.parse_filing returned found
+  }
+
+  claim if succeeds and result is :good(found) and quarter is some(audited) {
     is_in_quarter(found.filed, audited)
   }
 
-  claim if taken.has(name) { result is :bad(_) }
+  claim if succeeds and taken.has(name) { result is :bad(_) }
 
   // An entry that holds a filing is never skipped, whatever its name.
-  claim if result is :skipped { formats.parse_filing never returned _ }
+  claim if succeeds and result is :skipped { formats.parse_filing never returned _ }
 
   if taken.has(name) {
     return refusal(name, "has the name of a holding in the register")
   }
 
   is_hidden = name.starts_with(".")
-  contents = read_entry(folder, name) catch e {
+  contents = read_entry(listing, name) catch e {
     return match e {
       // Other programs leave hidden files, and an editor's lock is a link that leads nowhere.
       Invalid(_) | io.Error { reason: :missing, .. } if is_hidden => :skipped
       Invalid(invalid) => refusal(name, invalid.reason)
       io.Error(failure) => refusal(name, "{failure.reason}")
+      FolderChanged(changed) => fail changed
     }
   }
 
@@ -234,12 +271,18 @@ fn check_entry(
 
 fn refusal(name: Str, reason: Str) -> Finding { :bad(BadFiling { name, reason }) }
 
-fn read_entry(folder: Path, name: Str) -> List<u8> {
-  path: Path = "{folder}/{name}"
-
+fn read_entry(listing: Listing, name: Str) -> List<u8> {
   // Reading a named pipe would wait forever.
-  if io.stat(path) is some(stat) and stat.kind != :file { fail Invalid { reason: "isn't a file" } }
-  io.read(path, formats.max_file_bytes) catch io.Error { reason: :too_large, .. } {
+  file = file_details.open_regular_file("{listing.folder}/{name}") catch io.Error {
+    reason: :is_folder | :not_file,
+    ..,
+  } {
+    fail Invalid { reason: "isn't a file" }
+  }
+
+  // A folder that's swapped for a while, and then swapped back, would look the same at the end.
+  if not name.starts_with(".") and not listing.has(name, file) { fail FolderChanged {} }
+  file.read_all(formats.max_file_bytes) catch io.Error { reason: :too_large, .. } {
     fail Invalid { reason: "is larger than {formats.max_file_mib} MiB" }
   }
 }

@@ -1,11 +1,12 @@
 // filing-audit FILINGS --bands FILE --out FOLDER
 //   [--register FILE]... [--surrendered FILE]... [--quarter YYYY-QN]
 import cli
+import file_details
 import file_trees
 import io
 import json
 import system
-import ./audit { BadFilings }
+import ./audit { BadFilings, FolderChanged }
 import ./contest { Decision }
 import ./filings { Bands, Filing }
 import ./formats { Invalid }
@@ -81,13 +82,15 @@ spec fn lists_with(name: Text) -> Int {
 }
 
 // No file can use up memory by its size alone. These are the only ways that one is read.
-claim before io.read(_, max_bytes) { 0 <= max_bytes <= formats.max_file_bytes }
+claim before io.File.read_all(_, max_bytes) { 0 <= max_bytes <= formats.max_file_bytes }
 claim before io.read_text(_, max_bytes) { 0 <= max_bytes <= formats.max_file_bytes }
 
 claim never uses files.read except [
-  io.read,
+  io.File.read_all,
   io.read_text,
-  io.stat,
+  file_details.open_regular_file,
+  file_details.metadata,
+  file_details.metadata_of,
   io.list_names,
   io.is_within,
   save_reports,
@@ -266,6 +269,10 @@ fn refused(message: Str) -> Failure { Failure { exit: :cannot_audit, message } }
 
 fn decide(filings: Path, bands: Bands, standing: Standing, quarter: Quarter?) -> List<Decision> {
   audit.audit_folder(filings, bands, standing, quarter) catch e {
+    if e is FolderChanged(_) {
+      fail refused("the folder of filings changed during the audit, so nothing was written")
+    }
+
     BadFilings(bad) = e else fail Failure { exit: :cannot_audit, message: "{e}" }
     for filing in bad.all {
       Log.line(complaint("{json.quote(filing.name)}: {filing.reason}"))
