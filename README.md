@@ -1,6 +1,6 @@
 # Nationwide Filing Audit
 
-Audits a folder of radio licence filings. Two holdings may share a channel only if the gap between their service areas exceeds the band's coordination distance, and in a clash the earlier filing wins, unless the other is already in the register. A worker on each core reads and checks filings. The workers then submit them, in date order on each channel, to the one task that owns the index of holdings.
+Audits a folder of radio licence filings. Two holdings may share a channel only if the gap between their service areas exceeds the band's coordination distance, and in a clash the earlier filing wins, unless the other is already in the register. A worker on each core reads and checks filings. They're then submitted to the one task that owns the index of holdings. It takes them in any order, but is given them in date order, since evictions are slow on a crowded channel.
 
     stet build
     tmp/main example/filings --bands example/bands.csv --out tmp/reports
@@ -64,12 +64,12 @@ A register of 100,000 holdings over 120 channels adds under a second, and one of
 ## What's proved
 The proofs cover the middle of an audit. They follow a register from its text, but take the options, the filings, the table of bands and the surrendered names as they were read. They end at the text that's to be saved or printed. Reading those inputs and writing that text are only tested, and so is that an audit of good input succeeds. The proofs also rely on the claims of Stet's libraries.
 
-Below, the index is the record of who holds each channel, and workers submit filings to it. A decision says whether one filing is admitted or rejected.
+Below, the index is the record of who holds each channel, and filings are submitted to it. A decision says whether one filing is admitted or rejected.
 
 Reading (src/main.stet and src/audit.stet):
 - No file is read without a limit on its size. That the limit is 64 MiB is only tested.
 - Only filings that were parsed are submitted, unchanged. If an entry parses as a filing, it's submitted or the audit fails, whatever its name.
-- A worker submits the filings that it's given in date order. That it's given all of a channel's, which keeps a crowded channel quick, is only tested.
+- The filings are submitted in date order.
 - No filing that's dated outside the quarter is submitted, and no decision is saved for a filing that has the name of a holding in any of the registers, even a surrendered one.
 - An audit only succeeds if, after the filings are decided, the folder has passed its check for changes. What that check notices is only tested.
 

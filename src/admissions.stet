@@ -4,7 +4,7 @@ import server/mailbox
 import ./filings { Bands, Filing }
 import ./occupancy { Index }
 
-// It's locked because the workers run on several cores.
+// It's locked so that it can be called from any core.
 pub locked port Admissions = mailbox.Mailbox<Filing, Bool>
 
 // Returns true if `filing` is admitted for now. An earlier one that arrives later may evict it.

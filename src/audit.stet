@@ -1,5 +1,5 @@
-// Audits a folder. A worker on each core reads and checks filings. Once all of them are read, the
-// workers submit them to the owner.
+// Audits a folder. A worker on each core reads and checks filings. Once all of them are read,
+// they're submitted to the owner in order.
 import cores
 import file_details
 import io
@@ -56,7 +56,7 @@ pub fn audit_folder(
   // What's submitted is just as it was parsed, and no entry's filing is left out.
   claim before admissions.submit(sent) { formats.parse_filing returned sent }
   claim if succeeds {
-    any submit_all(filings) returned _ {
+    any submit_in_order(filings) returned _ {
       any io.list_names returned listed {
         every name in listed { is_skipped_or_in(filings, name) }
       }
@@ -86,7 +86,7 @@ pub fn audit_folder(
   }
 
   with Admissions = mailbox.new() {
-    (_, index) = admissions.with_owner(bands, standing.holdings, () => submit_all(filings))
+    (_, index) = admissions.with_owner(bands, standing.holdings, () => submit_in_order(filings))
     decisions = index.decisions()
     check_unchanged(listing, [], bands)
     names = listing.names.filter(name => not name.starts_with("."))
@@ -145,11 +145,9 @@ fn check_entries(
 
 // Fails if any entry has changed since `listing`, unless it was skipped and still would be.
 fn check_unchanged(listing: Listing, bad_filings: [BadFiling], bands: Bands) {
-  latest = Listing.of(listing.folder) catch io.Error {
-    reason: :missing | :not_folder | :denied,
-    ..,
-  } {
-    fail FolderChanged {}
+  latest = Listing.of(listing.folder) catch io.Error(e) {
+    if e.reason is :missing | :not_folder | :denied { fail FolderChanged {} }
+    fail e
   }
 
   bad_names = Set.of(bad_filings.map(bad => copy bad.name))
@@ -161,38 +159,20 @@ fn check_unchanged(listing: Listing, bad_filings: [BadFiling], bands: Bands) {
   }
 }
 
-// Each channel's filings go through one worker, so that they reach the index in order.
-fn submit_all(filings: [Filing]) {
-  claim before admissions.submit(sent) { filings.has(sent) }
-  claim if succeeds {
-    every filing in filings { admissions.submit(filing) returned _ }
-  }
-
-  by_channel = filings.group_by(filing => copy filing.channel).values()
-  prove every filing in filings {
-    any rivals in by_channel { rivals.has(filing) }
-  }
-
-  _ = cores.map(by_channel, rivals => submit_in_order(rivals))
-  prove every rivals in by_channel {
-    every filing in rivals { admissions.submit(filing) returned _ }
-  }
-}
-
 // The order can't change the result, but it can change the work. A filing that arrives after later
 // ones may overturn every decision behind it, and on a grid that's common even in a random order.
-fn submit_in_order(take rivals: List<Filing>) {
-  claim before admissions.submit(sent) { (old rivals).has(sent) }
+fn submit_in_order(take filings: List<Filing>) {
+  claim before admissions.submit(sent) { (old filings).has(sent) }
   claim if succeeds {
-    every filing in old rivals { admissions.submit(filing) returned _ }
+    every filing in old filings { admissions.submit(filing) returned _ }
   }
 
   claim before admissions.submit(sent) {
     every admissions.submit(earlier) returned _ { not comes_first(sent, earlier) }
   }
 
-  rivals.sort_with((a, b) => a.precedes(b))
-  for filing in rivals { _ = admissions.submit(filing) }
+  filings.sort_with((a, b) => a.precedes(b))
+  for filing in filings { _ = admissions.submit(filing) }
 }
 
 // A proof can't follow a filing through the mailbox, so each audit checks what came out of it.
@@ -273,11 +253,9 @@ fn refusal(name: Str, reason: Str) -> Finding { :bad(BadFiling { name, reason })
 
 fn read_entry(listing: Listing, name: Str) -> List<u8> {
   // Reading a named pipe would wait forever.
-  file = file_details.open_regular_file("{listing.folder}/{name}") catch io.Error {
-    reason: :is_folder | :not_file,
-    ..,
-  } {
-    fail Invalid { reason: "isn't a file" }
+  file = file_details.open_regular_file("{listing.folder}/{name}") catch e {
+    if e.reason is :is_folder | :not_file { fail Invalid { reason: "isn't a file" } }
+    fail e
   }
 
   // A folder that's swapped for a while, and then swapped back, would look the same at the end.
