@@ -116,8 +116,10 @@ fn check_entries(
     every filing in result { formats.parse_filing returned filing }
   }
 
-  claim if succeeds and quarter is some(audited) {
-    every filing in result { is_in_quarter(filing.filed, audited) }
+  claim if succeeds {
+    every filing in result {
+      if quarter is some(audited) { is_in_quarter(filing.filed, audited) }
+    }
   }
 
   findings = cores.map(listing.names, name => check_entry(listing, name, bands, taken, quarter))
@@ -136,6 +138,10 @@ fn check_entries(
 
   prove every finding in findings { finding is not :bad(_) }
   filings = findings.filter_map(Finding.filing)
+  prove every finding in findings {
+    if finding is :good(found) and quarter is some(audited) { is_in_quarter(found.filed, audited) }
+  }
+
   prove every finding in findings {
     if finding is :good(found) { filings.has(found) and formats.parse_filing returned found }
   }
