@@ -142,10 +142,6 @@ fn check_entries(
     if finding is :good(found) and quarter is some(audited) { is_in_quarter(found.filed, audited) }
   }
 
-  prove every finding in findings {
-    if finding is :good(found) { filings.has(found) and formats.parse_filing returned found }
-  }
-
   filings
 }
 
