@@ -182,8 +182,8 @@ test "a hidden object is bad exactly if it has a filing's field, whatever the va
 }
 
 test "any one of a filing's fields is enough to make a hidden object bad" {
-  key = each(Key.all)
-  expect bad_names_with_hidden(object_of([(key, :null)])).has(".hidden") == key.is_of_a_filing
+  (key, value) = (each(Key.all), each(Value.all))
+  expect bad_names_with_hidden(object_of([(key, value)])).has(".hidden") == key.is_of_a_filing
 }
 
 test "a hidden file that isn't a JSON object is skipped" {
