@@ -1,7 +1,6 @@
 # Notes
 
 ## Open questions about the spec
-- **What if two registers have the same name, or holdings that are too close to each other?** The ticket only has each register checked by itself, and wants every row in the new one. That would break rule 2 or 7, and the next audit would refuse the result. So today the audit is refused with exit code 2, and names both files. Surrendering either holding settles a clash. A repeated name is refused even if the rows are identical or it's surrendered, since one surrender could otherwise end two offices' licences.
 - **What about a hidden file over 64 MiB?** A hidden object with a filing's field should be a bad filing, but no file that large is read, so it's skipped whatever it holds. Refusing them all would stop an audit for a large hidden backup.
 
 ## Rules that must always hold
@@ -42,3 +41,4 @@
 - A message about a register or a list of surrenders begins with the option and the file, as in `--register north.csv:`, or `--register north.csv and south.csv:` if the fault lies between two. One about a bad filing names only the filing.
 - Only the first fault in the registers and the lists of surrenders is reported. Blank lines in them are skipped, and every other row needs as many cells as the header.
 - A name is only taken while it's in a register that's given. So a rejected filing's name can be used again in the next audit, and a surrendered holding's in the audit after the one that it left in.
+- A name in two registers is refused even if the rows are identical. Two holdings that are too close are accepted once either is surrendered.

@@ -31,11 +31,15 @@ Giving `--bands`, `--out` or `--quarter` twice is refused, even with the same va
 
     --register north.csv --register south.csv --surrendered a.csv --surrendered b.csv
 
-- The standing holdings are the rows of all the registers, file by file in the order given. The audit is refused if two registers share a name, or have holdings that are too close to each other.
+- The standing holdings are the rows of all the registers, file by file in the order given. The audit is refused if two registers share a name, even a surrendered one, or have holdings that are too close to each other.
 - The lists of surrenders count as one. A name may be from any register, and is refused if it's in none or is listed twice anywhere.
 - Each file has its own header, may have a byte-order mark or CRLF line endings, and may be up to 64 MiB. A message about one names it as it was given.
 
 The new register is always one file, and is written even if it's over 64 MiB. It can then be given to the next audit in parts: cut it between rows, begin each part with the header, and give the parts in order. The reports are the same as for the whole.
+
+Two mistakes give no warning:
+- **A table or a register that's cut short can look whole.** A last line that's cut from `FM,20000` to `FM,20` is read as 20 metres. A register that's cut at the end of a row, or given without one of its parts, loses those holdings and frees their channels. Compare the printed count of holdings `before` with the last audit's `now`.
+- **Without `--quarter`, a surrendered licence's old file can be admitted again,** with its old date. Its name is free once it's in no register that's given.
 
 ## A folder that changes
 The reports are of the folder as it stood at one moment. The audit lists the folder after it has read the table, the registers and the lists of surrenders, and again once the filings are decided. If a filing has been added, removed, rewritten or replaced in between, it says that the folder changed, exits with 2 and writes nothing. Hidden entries that are skipped don't count.
@@ -57,16 +61,24 @@ With `--register`, a second line is printed, which counts all the files together
 
 The exit code is 0 once the reports are saved. It's 1 if any filing can't be used, 2 for a wrong option, folder, table of bands, register or list of surrenders, or a folder that changed, and 3 if the reports can't be saved. A 2 comes ahead of any bad filing. After a 1, every bad filing has been listed. After either, nothing is written.
 
-On four cores, 20,000 filings over 60 channels take under a second. The time grows at least with the square of the filings on one channel, and 50,000 on a single channel take about half a minute. Memory grows with the names in `clashes_with`: if 5,000 filings each clash with the same 5,000 holdings, the rejections take 350 MB and the audit 2 GB. If memory runs out, the exit code is 102.
+On four cores, 20,000 filings over 60 channels take under a second. The time grows with the square of the filings on one channel, however they're named or dated. On a single channel, a grid of 20,000 takes a second or two, and one of 50,000 about 6 seconds, or 20 if all of them are admitted. Memory grows with the names in `clashes_with`: if 5,000 filings each clash with the same 5,000 holdings, the rejections take 350 MB and the audit 2 GB. If memory runs out, the exit code is 102.
 
-A register of 100,000 holdings over 120 channels adds under a second, and one of 64 MiB adds about 4 seconds and 850 MB. Four of 64 MiB, with half of their holdings surrendered, take 17 seconds and 2.7 GB. Each filing is compared with every standing holding on its channel. Checking the registers compares each holding with those on its channel that lie north or south of it, so it's slow only if tens of thousands of them line up that way.
+Each filing is compared with every standing holding on its channel, so a large register costs more with a full folder. Here the holdings and the filings share 60 channels:
+
+| Standing holdings | Empty folder | 20,000 filings | Memory |
+|-|-|-|-|
+| 100,000 | 0.4 s | 1.4 s | 90 MB |
+| 1.3 million, in a register of 55 MiB | 6 s | 17 s | 860 MB |
+| 5.2 million, in four such registers | 28 s | 77 s | 3.5 GB |
+
+Checking the registers compares each holding with those on its channel that lie north or south of it, so it's slow only if tens of thousands of them line up that way.
 
 ## What's proved
 The proofs cover the middle of an audit. They follow a register from its text, but take the options, the filings, the table of bands and the surrendered names as they were read. They end at the text that's to be saved or printed. Reading those inputs and writing that text are only tested, and so is that an audit of good input succeeds. The proofs also rely on the claims of Stet's libraries.
 
 Below, the index is the record of who holds each channel, and filings are submitted to it. A decision says whether one filing is admitted or rejected.
 
-Reading (src/main.stet and src/audit.stet):
+Reading (src/main.stet, src/audit.stet and src/listings.stet):
 - No file is read without a limit on its size. That the limit is 64 MiB is only tested.
 - Only filings that were parsed are submitted, unchanged. If an entry parses as a filing, it's submitted or the audit fails, whatever its name.
 - The filings are submitted in date order.
