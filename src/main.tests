@@ -703,6 +703,18 @@ test "a hidden filing with a mistake in it is bad, and other hidden files aren't
   })
 }
 
+test "a planned network of 40 sites, numbered row by row, keeps 6 of them" with scenarios {
+  with_national_bands(() => {
+    write_file("bands.csv", "band,coordination_distance\nFM,1000\n")
+    for i in 0..40 {
+      (easting, northing) = (i % 8 * 1_000, i / 8 * 1_000)
+      submit_form("in/{i.zero_pad(5)}.json", "N", easting, northing, "2026-10-01", radius: 700)
+    }
+
+    expect run_command(command) == printed(["40 filings: 6 admitted, 34 rejected"])
+  })
+}
+
 const folder_changed = "the folder of filings changed during the audit, so nothing was written"
 
 // The audit has listed the folder, and waits at its last filing while `change` runs.
