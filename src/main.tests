@@ -6,31 +6,20 @@ import server/scenarios {
   CommandResult, check_all_or_nothing, check_concurrent, read_file, run_command, write_file,
 }
 import ./model { Draft, filings_from }
-import ./samples { band_table, filing_at, form_of }
-
-const command = "in --bands bands.csv --out out"
-const header = "filing,region,band,channel,easting,northing,radius,filed"
-
-// Each of the three filings clashes with the next, and their dates run against their names.
-fn with_tool(scene: fn()) {
-  a = form_of(filing_at("a", 0, day: 3))
-  b = form_of(filing_at("b", 30, day: 2))
-  c = form_of(filing_at("c", 60, day: 1))
-  scenarios.run(
-    main,
-    autostart: false,
-    files: [("bands.csv", band_table), ("in/a.json", a), ("in/b.json", b), ("in/c.json", c)],
-    scene,
-  )
+import ./samples { band_table, filing_at, form_of, header }
+import ./scenes/helpers {
+  command, printed, refusal, register_of, submit_form, two_registers, with_example_filings,
+  with_national_bands, with_tool, write_register,
 }
 
-fn refusal(exit_code: Int, messages: [Str]) -> CommandResult {
-  CommandResult { exit_code, stderr: messages.map(message => "filing-audit: {message}\n").join("") }
+// Only this file can name main, so every scene starts here.
+pub fn with_files(files: [(Str, [u8])], scene: fn()) {
+  scenarios.run(main, autostart: false, files: files, scene)
 }
 
 test "an audit writes the register, the rejections and the tally" with scenarios {
   with_tool(() => {
-    expect run_command(command) == CommandResult { stdout: "3 filings: 2 admitted, 1 rejected\n" }
+    expect run_command(command) == printed(["3 filings: 2 admitted, 1 rejected"])
     expect read_file("out/register.csv") == """
       filing,region,band,channel,easting,northing,radius,filed
       c.json,North,UHF,21,60,0,10,2027-01-01
@@ -80,7 +69,7 @@ test "with --quarter, a filing that's dated outside it is bad" with scenarios {
       "2 filings can't be used, so nothing was written",
     ])
     expect read_file("out/register.csv") is none
-    expect run_command(command) == CommandResult { stdout: "5 filings: 2 admitted, 3 rejected\n" }
+    expect run_command(command) == printed(["5 filings: 2 admitted, 3 rejected"])
   })
 }
 
@@ -89,7 +78,7 @@ test "--quarter has to name a quarter" with scenarios {
     refused = run_command("{command} --quarter 2027-Q5")
     expect refused.exit_code == 2 and refused.stderr.contains("must be a quarter, such as 2026-Q4")
     expect run_command("{command} --quarter 2027-Q1")
-      == CommandResult { stdout: "3 filings: 2 admitted, 1 rejected\n" }
+      == printed(["3 filings: 2 admitted, 1 rejected"])
   })
 }
 
@@ -146,23 +135,16 @@ test "two audits into one folder act as if one ran after the other" with scenari
 test "standing holdings beat earlier filings, and lead the new register" with scenarios {
   with_tool(() => {
     // An audit puts a row in quotes if it has a minus sign.
-    rows = """
-      "z","South","UHF","21","-1","0","10","2027-02-02"
-      y,South,UHF,21,30,0,10,2027-02-01
-
-      """
-    write_file("old.csv", "{header}\n{rows}")
+    z = `"z","South","UHF","21","-1","0","10","2027-02-02"`
+    y = "y,South,UHF,21,30,0,10,2027-02-01"
+    write_register("old.csv", [z, y])
     write_file("in/d.json", form_of(filing_at("d", 61, day: 4)))
-    expect run_command("{command} --register old.csv") == CommandResult {
-      stdout: """
-        4 filings: 1 admitted, 3 rejected
-        register: 2 before, 0 surrendered, 1 added, 3 now
-
-        """,
-    }
-
+    expect run_command("{command} --register old.csv") == printed([
+      "4 filings: 1 admitted, 3 rejected",
+      "register: 2 before, 0 surrendered, 1 added, 3 now",
+    ])
     expect read_file("out/register.csv")
-      == "{header}\n{rows}d.json,North,UHF,21,61,0,10,2027-01-04\n"
+      == register_of([z, y, "d.json,North,UHF,21,61,0,10,2027-01-04"])
     expect read_file("out/rejections.csv") == """
       {header},clashes_with
       c.json,North,UHF,21,60,0,10,2027-01-01,y
@@ -176,7 +158,7 @@ test "standing holdings beat earlier filings, and lead the new register" with sc
 
 test "a filing with a standing holding's name is listed with the other bad ones" with scenarios {
   with_tool(() => {
-    write_file("old.csv", "{header}\nb.json,North,UHF,1,0,0,10,2026-10-01\n")
+    write_register("old.csv", ["b.json,North,UHF,1,0,0,10,2026-10-01"])
     write_file("in/d.json", "")
     expect run_command("{command} --register old.csv") == refusal(1, [
       `"b.json": has the name of a holding in the register`,
@@ -195,7 +177,7 @@ test "a register that can't be used is reported ahead of any bad filing" with sc
     write_file("old.csv", "{header},clashes_with\n")
     expect run_command("{command} --register old.csv")
       == refusal(2, ["--register old.csv: the header must be {header}, on line 1"])
-    write_file("old.csv", "{header}\nx,N,UHF,1,0,0,0,2026-10-01\ny,N,UHF,1,10,0,0,2026-10-01\n")
+    write_register("old.csv", ["x,N,UHF,1,0,0,0,2026-10-01", "y,N,UHF,1,10,0,0,2026-10-01"])
     expect run_command("{command} --register old.csv")
       == refusal(2, [`--register old.csv: "x" and "y" are too close`])
     expect read_file("out/register.csv") is none
@@ -205,7 +187,7 @@ test "a register that can't be used is reported ahead of any bad filing" with sc
 test "successive audits end in the register of one audit of all their filings" (drafts: List<Draft>)
     with scenarios {
   with_tool(() => {
-    write_file("r0/register.csv", header)
+    write_register("r0/register.csv", [])
     for folder in ["all", "q1", "q2", "q3"] { write_file("{folder}/.keep", "") }
     for filing in filings_from(drafts) {
       quarter = (filing.filed.day + 1) / 2
@@ -228,25 +210,17 @@ const surrendering = "{command} --register old.csv --surrendered ended.csv"
 
 test "a surrendered holding blocks nobody, and isn't checked or carried over" with scenarios {
   with_tool(() => {
-    write_file(
-      "old.csv",
-      """
-        {header}
-        x,North,UHF,21,60,0,10,2026-10-01
-        y,North,UHF,21,30,0,10,2026-10-01
-        z,North,LW,21,0,0,10,2026-10-01
-        kept,North,UHF,21,0,0,10,2026-10-01
-        """,
-    )
+    write_register("old.csv", [
+      "x,North,UHF,21,60,0,10,2026-10-01",
+      "y,North,UHF,21,30,0,10,2026-10-01",
+      "z,North,LW,21,0,0,10,2026-10-01",
+      "kept,North,UHF,21,0,0,10,2026-10-01",
+    ])
     write_file("ended.csv", "filing\nz\nx\ny\n")
-    expect run_command(surrendering) == CommandResult {
-      stdout: """
-        3 filings: 1 admitted, 2 rejected
-        register: 4 before, 3 surrendered, 1 added, 2 now
-
-        """,
-    }
-
+    expect run_command(surrendering) == printed([
+      "3 filings: 1 admitted, 2 rejected",
+      "register: 4 before, 3 surrendered, 1 added, 2 now",
+    ])
     expect read_file("out/register.csv") == """
       {header}
       kept,North,UHF,21,0,0,10,2026-10-01
@@ -258,7 +232,7 @@ test "a surrendered holding blocks nobody, and isn't checked or carried over" wi
 
 test "a filing can't have a surrendered holding's name" with scenarios {
   with_tool(() => {
-    write_file("old.csv", "{header}\nb.json,North,UHF,1,0,0,10,2026-10-01\n")
+    write_register("old.csv", ["b.json,North,UHF,1,0,0,10,2026-10-01"])
     write_file("ended.csv", "filing\nb.json\n")
     expect run_command(surrendering) == refusal(1, [
       `"b.json": has the name of a holding in the register`,
@@ -270,7 +244,7 @@ test "a filing can't have a surrendered holding's name" with scenarios {
 test "surrenders that can't be used are reported ahead of any bad filing" with scenarios {
   with_tool(() => {
     write_file("in/d.json", "")
-    write_file("old.csv", "{header}\nx,North,UHF,1,0,0,10,2026-10-01\n")
+    write_register("old.csv", ["x,North,UHF,1,0,0,10,2026-10-01"])
     expect run_command(surrendering)
       == refusal(2, [`--surrendered ended.csv: no such file or folder`])
     write_file("ended.csv", "filing\nx\nx\n")
@@ -285,10 +259,6 @@ test "surrenders that can't be used are reported ahead of any bad filing" with s
     expect read_file("out/register.csv") is none
   })
 }
-
-const two_registers = "{command} --register north.csv --register south.csv"
-
-fn write_register(path: Str, rows: [Str]) { write_file(path, "{header}\n{rows.join("\n")}\n") }
 
 // These two are on one channel, and just far enough apart.
 const northern = "n,North,UHF,1,0,31,10,2026-10-01"
@@ -450,30 +420,6 @@ test "a fault in one of the lists is reported with that file's name" with scenar
   })
 }
 
-// The rest are the owner's worked examples, which share a table of bands.
-fn with_national_bands(scene: fn()) {
-  bands = "band,coordination_distance\nFM,20000\nUHF,8000\n"
-  scenarios.run(main, autostart: false, files: [("bands.csv", bands)], scene)
-}
-
-fn submit_form(
-  path: Str,
-  region: Str,
-  easting: Int,
-  northing: Int,
-  filed: Str,
-  band: Str = "FM",
-  channel: Int = 7,
-  radius: Int = 15_000,
-) {
-  write_file(path, """
-    \{"region": "{region}", "band": "{band}", "channel": {channel}, "easting": {easting},
-     "northing": {northing}, "radius": {radius}, "filed": "{filed}"}
-    """)
-}
-
-fn printed(lines: [Str]) -> CommandResult { CommandResult { stdout: lines.join("\n") + "\n" } }
-
 test "three quarters build on each other, and none can be entered twice" with scenarios {
   with_national_bands(() => {
     submit_form("q3/ashby.json", "Midlands", 400_000, 300_000, "2026-07-01")
@@ -519,16 +465,13 @@ test "three quarters build on each other, and none can be entered twice" with sc
   })
 }
 
-const clashing_register = """
-  {header}
-  ashby.json,Midlands,FM,7,400000,300000,15000,2026-07-01
-  brack.json,Midlands,FM,7,450000,300000,15000,2026-08-15
-
-  """
-
 test "surrenders make a register usable again, and a backdated filing loses" with scenarios {
   with_national_bands(() => {
-    write_file("old.csv", "{clashing_register}olden.json,North,LW,1,0,0,90000,2026-09-01\n")
+    write_register("old.csv", [
+      "ashby.json,Midlands,FM,7,400000,300000,15000,2026-07-01",
+      "brack.json,Midlands,FM,7,450000,300000,15000,2026-08-15",
+      "olden.json,North,LW,1,0,0,90000,2026-09-01",
+    ])
     write_file("ended.csv", "filing\nbrack.json\nolden.json\n")
     submit_form("in/backdated.json", "Midlands", 430_000, 300_000, "2016-10-02")
     submit_form("in/colne.json", "East", 460_000, 300_000, "2026-10-03")
@@ -543,7 +486,10 @@ test "surrenders make a register usable again, and a backdated filing loses" wit
 test "a clashing register is refused, and so are the rejections in its place" with scenarios {
   with_national_bands(() => {
     submit_form("in/colne.json", "East", 0, 0, "2026-10-03", band: each("LW", "FM"))
-    write_file("register.csv", clashing_register)
+    write_register("register.csv", [
+      "ashby.json,Midlands,FM,7,400000,300000,15000,2026-07-01",
+      "brack.json,Midlands,FM,7,450000,300000,15000,2026-08-15",
+    ])
     expect run_command("{command} --register register.csv")
       == refusal(2, [`--register register.csv: "ashby.json" and "brack.json" are too close`])
 
@@ -586,7 +532,7 @@ fn with_regional_offices(scene: fn()) {
 
 test "the offices' holdings are listed file by file, in the order given" with scenarios {
   with_regional_offices(() => {
-    write_file("west.csv", "{header}\n")
+    write_register("west.csv", [])
     reversed = "{command} --register south.csv --register north.csv --register west.csv"
     (line, rows, in_the_way) = each(
       (two_registers, [ashby, isles, brack, corby, frome], "ashby.json / brack.json"),
@@ -596,7 +542,7 @@ test "the offices' holdings are listed file by file, in the order given" with sc
       "3 filings: 1 admitted, 2 rejected",
       "register: 4 before, 0 surrendered, 1 added, 5 now",
     ])
-    expect read_file("out/register.csv") == "{header}\n{rows.join("\n")}\n"
+    expect read_file("out/register.csv") == register_of(rows)
     expect read_file("out/rejections.csv")
       == "{header},clashes_with\n{dunmow},{in_the_way}\n{epping},ashby.json\n"
   })
@@ -613,7 +559,7 @@ test "each office sends its own surrenders, and none may be sent twice" with sce
       "3 filings: 2 admitted, 1 rejected",
       "register: 4 before, 2 surrendered, 2 added, 4 now",
     ])
-    expect read_file("out/register.csv") == "{header}\n{isles}\n{brack}\n{epping}\n{frome}\n"
+    expect read_file("out/register.csv") == register_of([isles, brack, epping, frome])
   })
 }
 
@@ -629,17 +575,6 @@ test "the first office's names are taken, and a faulty office is named" with sce
     write_register("east.csv", ["garry.json,East,FM,9,600000,300000,-1,2026-07-01"])
     expect run_command("{command} --register north.csv --register east.csv --register south.csv")
       == refusal(2, ["--register east.csv: radius: must be at least 0, on line 2"])
-  })
-}
-
-// On these, the right answer is 3 admitted, with brack.json rejected.
-fn with_example_filings(scene: fn()) {
-  with_national_bands(() => {
-    submit_form("in/ashby.json", "Midlands", 400_000, 300_000, "2026-10-02")
-    submit_form("in/brack.json", "Midlands", 440_000, 300_000, "2026-10-09")
-    submit_form("in/colne.json", "East", 480_000, 300_000, "2026-11-20")
-    submit_form("in/dunmow.json", "East", 480_000, 300_000, "2026-12-01", "UHF", 21, radius: 30_000)
-    scene()
   })
 }
 

@@ -1,6 +1,5 @@
-import ./samples { filing_at }
+import ./samples { filing_at, header }
 
-const header = "filing,region,band,channel,easting,northing,radius,filed"
 const row = "a.json,North,UHF,21,-5,0,10,2027-01-04"
 
 fn problem_with(text: Str) -> Text {

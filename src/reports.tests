@@ -1,6 +1,4 @@
-import ./samples { filing_at }
-
-const header = "filing,region,band,channel,easting,northing,radius,filed"
+import ./samples { filing_at, header }
 
 fn decided(name: Str, region: Str, take clashes: List<Text> = []) -> Decision {
   Decision { filing: Filing { ..filing_at(name, 5, day: 4), region }, clashes }

@@ -1,4 +1,4 @@
-// Filings for the tests to share.
+// Filings, and the text of files, for the tests to share.
 import time
 import ./filings { Bands, Channel, Filing }
 import ./separation { Area, Site }
@@ -20,6 +20,9 @@ pub fn filing_at(name: Str, easting: Int, day: Int) -> Filing {
 pub const band_table = "band,coordination_distance\nUHF,10\nLow,2\nHigh,0\n"
 
 pub const sample_bands = Bands { distances: Map.of_pairs([("UHF", 10), ("Low", 2), ("High", 0)]) }
+
+// A register's first line. It's spelled out here so that a slip in the program's own is noticed.
+pub const header = "filing,region,band,channel,easting,northing,radius,filed"
 
 // The contents of the filing's file.
 pub fn form_of(filing: Filing) -> Text {
