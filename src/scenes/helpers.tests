@@ -9,7 +9,6 @@ import ../separation { Area, Metres, Site }
 pub const command = "in --bands bands.csv --out out"
 pub const two_registers = "{command} --register north.csv --register south.csv"
 pub const two_lists = "{two_registers} --surrendered a.csv --surrendered b.csv"
-pub const surrendering = "{command} --register old.csv --surrendered ended.csv"
 
 // These two rows of a register are on one channel, and just far enough apart.
 pub const northern = "n,North,UHF,1,0,31,10,2026-10-01"

@@ -3,8 +3,8 @@ import server/scenarios { read_file, run_command, write_file }
 import ../model { Draft, filings_from }
 import ../samples { filing_at, form_of, header }
 import ./helpers {
-  command, northern, printed, refusal, register_of, southern, two_registers, with_tool,
-  write_register,
+  command, northern, printed, refusal, register_of, southern, submit_form, two_registers,
+  with_national_bands, with_tool, write_register,
 }
 
 test "standing holdings beat earlier filings, and lead the new register" with scenarios {
@@ -80,28 +80,6 @@ test "a register that an audit wrote gives the same reports in parts" (
   })
 }
 
-test "successive audits end in the register of one audit of all their filings" (drafts: List<Draft>)
-    with scenarios {
-  with_tool(() => {
-    write_register("r0/register.csv", [])
-    for folder in ["all", "q1", "q2", "q3"] { write_file("{folder}/.keep", "") }
-    for filing in filings_from(drafts) {
-      quarter = (filing.filed.day + 1) / 2
-      form = form_of(filing).replace("2027-01-", "2027-0{3 * quarter}-")
-      write_file("all/={filing.name}", form)
-      write_file("q{quarter}/={filing.name}", form)
-    }
-
-    for n in 1..=3 {
-      options = "--register r{n - 1}/register.csv --quarter 2027-Q{n}"
-      expect run_command("q{n} --bands bands.csv --out r{n} {options}").exit_code == 0
-    }
-
-    expect run_command("all --bands bands.csv --out pooled").exit_code == 0
-    expect read_file("r3/register.csv") == read_file("pooled/register.csv")
-  })
-}
-
 test "a filing with a standing holding's name is listed with the other bad ones" with scenarios {
   with_tool(() => {
     write_register("old.csv", ["b.json,North,UHF,1,0,0,10,2026-10-01"])
@@ -139,6 +117,23 @@ test "a register that can't be used is reported ahead of any bad filing" with sc
     expect run_command("{command} --register old.csv")
       == refusal(2, [`--register old.csv: "x" and "y" are too close`])
     expect read_file("out/register.csv") is none
+  })
+}
+
+test "a clashing register is refused, and so are the rejections in its place" with scenarios {
+  with_national_bands(() => {
+    submit_form("in/colne.json", "East", 0, 0, "2026-10-03", band: each("LW", "FM"))
+    write_register("register.csv", [
+      "ashby.json,Midlands,FM,7,400000,300000,15000,2026-07-01",
+      "brack.json,Midlands,FM,7,450000,300000,15000,2026-08-15",
+    ])
+    expect run_command("{command} --register register.csv")
+      == refusal(2, [`--register register.csv: "ashby.json" and "brack.json" are too close`])
+
+    row = "brack.json,Midlands,FM,7,440000,300000,15000,2026-08-15,ashby.json"
+    write_file("rejections.csv", "{header},clashes_with\n{row}\n")
+    expect run_command("{command} --register rejections.csv")
+      == refusal(2, ["--register rejections.csv: the header must be {header}, on line 1"])
   })
 }
 

@@ -2,8 +2,11 @@
 import server/scenarios { read_file, run_command, write_file }
 import ../samples { header }
 import ./helpers {
-  command, northern, printed, refusal, southern, surrendering, two_lists, with_tool, write_register,
+  command, northern, printed, refusal, southern, submit_form, two_lists, with_national_bands,
+  with_tool, write_register,
 }
+
+const surrendering = "{command} --register old.csv --surrendered ended.csv"
 
 test "a surrendered holding blocks nobody, and isn't checked or carried over" with scenarios {
   with_tool(() => {
@@ -24,6 +27,24 @@ test "a surrendered holding blocks nobody, and isn't checked or carried over" wi
       c.json,North,UHF,21,60,0,10,2027-01-01
 
       """
+  })
+}
+
+test "surrenders make a register usable again, and a backdated filing loses" with scenarios {
+  with_national_bands(() => {
+    write_register("old.csv", [
+      "ashby.json,Midlands,FM,7,400000,300000,15000,2026-07-01",
+      "brack.json,Midlands,FM,7,450000,300000,15000,2026-08-15",
+      "olden.json,North,LW,1,0,0,90000,2026-09-01",
+    ])
+    write_file("ended.csv", "filing\nbrack.json\nolden.json\n")
+    submit_form("in/backdated.json", "Midlands", 430_000, 300_000, "2016-10-02")
+    submit_form("in/colne.json", "East", 460_000, 300_000, "2026-10-03")
+    submit_form("in/dunmow.json", "East", 460_000, 300_000, "2026-10-04", channel: 8)
+    expect run_command(surrendering) == printed([
+      "3 filings: 2 admitted, 1 rejected",
+      "register: 3 before, 2 surrendered, 2 added, 3 now",
+    ])
   })
 }
 
