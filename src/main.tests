@@ -1,7 +1,7 @@
 // These tests run the real main on a simulated machine. Those here are of a plain audit, the
 // command line and the table of bands. Each other subject has a file in scenes/.
 import server/scenarios { read_file, run_command, write_file }
-import ./samples { band_table }
+import ./samples { band_table, header }
 import ./scenes/helpers {
   command, printed, refusal, submit_form, two_registers, with_example_filings, with_national_bands,
   with_tool, write_register,
@@ -27,6 +27,39 @@ test "an audit writes the register, the rejections and the tally" with scenarios
 
       """
     expect read_file("out/tally.csv") == "region,filings,admitted,rejected\nNorth,3,2,1\n"
+  })
+}
+
+test "with no filings, each report is just its header" with scenarios {
+  with_national_bands(() => {
+    write_file("in/.keep", "")
+    expect run_command(command) == printed(["0 filings: 0 admitted, 0 rejected"])
+    expect read_file("out/register.csv") == "{header}\n"
+    expect read_file("out/rejections.csv") == "{header},clashes_with\n"
+    expect read_file("out/tally.csv") == "region,filings,admitted,rejected\n"
+  })
+}
+
+test "a capital letter wins a tie, and the loser then blocks nobody" with scenarios {
+  with_national_bands(() => {
+    submit_form("in/B.json", "North", 400_000, 0, "2026-10-01")
+    submit_form("in/a.json", "North", 440_000, 0, "2026-10-01")
+    submit_form("in/c.json", "North", 480_000, 0, "2026-10-01")
+    expect run_command(command) == printed(["3 filings: 2 admitted, 1 rejected"])
+    expect read_file("out/rejections.csv")
+      == "{header},clashes_with\na.json,North,FM,7,440000,0,15000,2026-10-01,B.json\n"
+  })
+}
+
+test "one metre decides between the largest areas at the two ends of the grid" with scenarios {
+  with_national_bands(() => {
+    write_file("bands.csv", "\u{feff}coordination_distance,band\r\n1,FM\r\n")
+    (west, east, radius) = (Int.min_value(), Int.max_value(), Int.max_value())
+    submit_form("in/a.json", "North", west, 0, "2026-10-01", channel: 1, radius: radius)
+    submit_form("in/b.json", "North", east, 0, "2026-10-01", channel: 1, radius: radius)
+    submit_form("in/c.json", "North", west, 0, "2026-10-01", channel: 2, radius: radius)
+    submit_form("in/d.json", "North", east, 1, "2026-10-01", channel: 2, radius: radius)
+    expect run_command(command) == printed(["4 filings: 3 admitted, 1 rejected"])
   })
 }
 

@@ -1,6 +1,6 @@
 // What the tests of the whole command share: the files that they start from, and what they expect.
 import time
-import server/scenarios { CommandResult, write_file }
+import server/scenarios { CommandResult, run_command, write_file }
 import ../filings { Channel, ChannelNumber, Filing }
 import ../main { with_files }
 import ../samples { band_table, filing_at, form_of, header }
@@ -67,6 +67,18 @@ pub fn submit_form(
 pub fn register_of(rows: [Str]) -> Text { "{header}\n" + rows.map(row => "{row}\n").join("") }
 
 pub fn write_register(path: Str, rows: [Str]) { write_file(path, register_of(rows)) }
+
+// Runs a command that has to leave every file and folder as it was.
+pub fn run_changing_nothing(line: Str) -> CommandResult {
+  before = disk_contents()
+  ended = run_command(line)
+  expect disk_contents() == before
+  ended
+}
+
+fn disk_contents() -> (Map<Text, List<u8>>, Map<Text, Bool>) {
+  scenarios.main_host().edit_disk(disk => (copy disk.files, copy disk.folders))
+}
 
 pub fn printed(lines: [Str]) -> CommandResult { CommandResult { stdout: lines.join("\n") + "\n" } }
 

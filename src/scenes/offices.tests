@@ -1,9 +1,9 @@
-// The owner's worked example of regional offices, each with its own register and surrenders.
+// The owner's worked examples of regional offices, each with its own register and surrenders.
 import server/scenarios { read_file, run_command, write_file }
 import ../samples { header }
 import ./helpers {
-  command, printed, refusal, register_of, submit_form, two_lists, two_registers,
-  with_national_bands, write_register,
+  command, printed, refusal, register_of, run_changing_nothing, submit_form, two_lists,
+  two_registers, with_national_bands, write_register,
 }
 
 const ashby = "ashby.json,North,FM,7,400000,300000,15000,2026-08-01"
@@ -70,5 +70,29 @@ test "the first office's names are taken, and a faulty office is named" with sce
     write_register("east.csv", ["garry.json,East,FM,9,600000,300000,-1,2026-07-01"])
     expect run_command("{command} --register north.csv --register east.csv --register south.csv")
       == refusal(2, ["--register east.csv: radius: must be at least 0, on line 2"])
+  })
+}
+
+test "a surrender settles a clash between two offices, but not a shared name" with scenarios {
+  with_national_bands(() => {
+    write_register("north.csv", ["ashby.json,North,FM,7,400000,300000,15000,2026-07-01"])
+    write_register("south.csv", ["brack.json,South,FM,7,400000,250000,15000,2026-07-02"])
+    submit_form("in/colne.json", "North", 400_000, 340_000, "2026-10-01")
+    submit_form("in/dunmow.json", "South", 400_000, 210_000, "2026-10-01")
+    submit_form("in/epping.json", "North", 430_000, 260_000, "2026-10-02")
+    expect run_changing_nothing(two_registers) == refusal(2, [
+      `--register north.csv and south.csv: "ashby.json" and "brack.json" are too close`,
+    ])
+
+    write_file("ended.csv", "filing\nashby.json\n")
+    expect run_command("{two_registers} --surrendered ended.csv") == printed([
+      "3 filings: 1 admitted, 2 rejected",
+      "register: 2 before, 1 surrendered, 1 added, 2 now",
+    ])
+
+    write_register("west.csv", ["ashby.json,West,UHF,21,100000,100000,5000,2026-08-01"])
+    options = "--register north.csv --register west.csv --surrendered ended.csv"
+    expect run_changing_nothing("in --bands bands.csv --out again {options}")
+      == refusal(2, [`--register north.csv and west.csv: "ashby.json" is listed twice`])
   })
 }

@@ -3,14 +3,14 @@ import server/scenarios {
   check_all_or_nothing, check_concurrent, read_file, run_command, write_file,
 }
 import ../samples { filing_at, form_of }
-import ./helpers { command, refusal, with_tool }
+import ./helpers { command, refusal, run_changing_nothing, with_tool }
 
 test "the reports never replace anything, or land among the filings" with scenarios {
   with_tool(() => {
     write_file("out/register.csv", "last quarter")
-    expect run_command(command) == refusal(3, ["can't create --out: it already exists"])
+    expect run_changing_nothing(command) == refusal(3, ["can't create --out: it already exists"])
     expect read_file("out/register.csv") == "last quarter"
-    expect run_command("in --bands bands.csv --out in/out")
+    expect run_changing_nothing("in --bands bands.csv --out in/out")
       == refusal(2, ["--out is inside the folder of filings"])
   })
 }
