@@ -7,7 +7,8 @@ import server/mailbox
 import ./admissions { Admissions }
 import ./contest { Decision }
 import ./filings { Bands, Filing, comes_first }
-import ./formats { Invalid }
+import ./forms
+import ./inputs { Invalid }
 import ./listings { Listing }
 import ./occupancy
 import ./quarters { Quarter, is_in_quarter }
@@ -54,7 +55,7 @@ pub fn audit_folder(
   }
 
   // What's submitted is just as it was parsed, and no entry's filing is left out.
-  claim before admissions.submit(sent) { formats.parse_filing returned sent }
+  claim before admissions.submit(sent) { forms.parse_filing returned sent }
   claim if succeeds {
     any submit_in_order(filings) returned _ {
       any io.list_names returned listed {
@@ -113,7 +114,7 @@ fn check_entries(
   }
 
   claim if succeeds {
-    every filing in result { formats.parse_filing returned filing }
+    every filing in result { forms.parse_filing returned filing }
   }
 
   claim if succeeds {
@@ -206,7 +207,7 @@ fn check_entry(
 ) -> Finding {
   // What's found is this entry's filing, just as it was parsed.
   claim if succeeds and result is :good(found) {
-    found.name == name and formats.parse_filing returned found
+    found.name == name and forms.parse_filing returned found
   }
 
   claim if succeeds and result is :good(found) and quarter is some(audited) {
@@ -216,7 +217,7 @@ fn check_entry(
   claim if succeeds and taken.has(name) { result is :bad(_) }
 
   // An entry that holds a filing is never skipped, whatever its name.
-  claim if succeeds and result is :skipped { formats.parse_filing never returned _ }
+  claim if succeeds and result is :skipped { forms.parse_filing never returned _ }
 
   if taken.has(name) {
     return refusal(name, "has the name of a holding in the register")
@@ -233,9 +234,9 @@ fn check_entry(
     }
   }
 
-  filing = formats.parse_filing(name, contents, bands) catch e {
+  filing = forms.parse_filing(name, contents, bands) catch e {
     if not is_hidden { return refusal(name, e.reason) }
-    if not formats.has_filing_field(contents) { return :skipped }
+    if not forms.has_filing_field(contents) { return :skipped }
     return refusal(name, "looks like a filing, but its name begins with a dot")
   }
 
@@ -262,7 +263,7 @@ fn read_entry(listing: Listing, name: Str) -> List<u8> {
 
   // A folder that's swapped for a while, and then swapped back, would look the same at the end.
   if not name.starts_with(".") and not listing.has(name, file) { fail FolderChanged {} }
-  file.read_all(formats.max_file_bytes) catch io.Error { reason: :too_large, .. } {
-    fail Invalid { reason: "is larger than {formats.max_file_mib} MiB" }
+  file.read_all(inputs.max_file_bytes) catch io.Error { reason: :too_large, .. } {
+    fail Invalid { reason: "is larger than {inputs.max_file_mib} MiB" }
   }
 }

@@ -1,4 +1,5 @@
 import system { FakeDisk }
+import ./band_tables
 import ./model { Draft, admit_one_by_one, filings_from, standing_from }
 import ./samples { band_table, filing_at, form_of }
 
@@ -10,7 +11,7 @@ fn save_filings(filings: [Filing]) {
 }
 
 fn audit(holdings: [Filing] = []) -> List<Decision> {
-  audit_folder("in", formats.parse_bands(band_table), Standing { holdings }, none)
+  audit_folder("in", band_tables.parse_bands(band_table), Standing { holdings }, none)
 }
 
 test "a folder's audit is what date order would give" (drafts: List<Draft>, granted: List<Draft>) {

@@ -1,10 +1,15 @@
 // A licence filing, and the rules that compare two of them.
 import time
+import unicode
 import ./separation { Area, Metres, are_separated, is_far_enough }
 
 // Each band's coordination distance, by the band's name. An audit has one such table, and a filing
 // only names its band, so two filings for one channel can't disagree about the distance.
 pub data Bands { distances: Map<Text, Metres> }
+
+// A region's or a band's name. A stray space would otherwise split a region's tally in two.
+pub type Name = Text
+  where not it.is_empty() and unicode.trim(it) == it, "can't be blank, or start or end with a space"
 
 pub type ChannelNumber = Int where it >= 0
 

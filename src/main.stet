@@ -7,9 +7,10 @@ import io
 import json
 import system
 import ./audit { BadFilings, FolderChanged }
+import ./band_tables
 import ./contest { Decision }
 import ./filings { Bands, Filing }
-import ./formats { Invalid }
+import ./inputs { Invalid }
 import ./quarters { Quarter }
 import ./registers
 import ./reports
@@ -52,7 +53,7 @@ claim never uses files except [files.read, save_reports]
 claim before save_reports(_, standing, decisions) {
   has_distinct_names(decisions)
     and (every decision in decisions { not standing.lists(decision.filing.name) })
-    and any formats.parse_bands(_) returned bands {
+    and any band_tables.parse_bands(_) returned bands {
       has_no_clash(standing.holdings, bands) and is_right(decisions, standing.holdings, bands)
     }
 }
@@ -82,8 +83,8 @@ spec fn lists_with(name: Text) -> Int {
 }
 
 // No file can use up memory by its size alone. These are the only ways that one is read.
-claim before io.File.read_all(_, max_bytes) { 0 <= max_bytes <= formats.max_file_bytes }
-claim before io.read_text(_, max_bytes) { 0 <= max_bytes <= formats.max_file_bytes }
+claim before io.File.read_all(_, max_bytes) { 0 <= max_bytes <= inputs.max_file_bytes }
+claim before io.read_text(_, max_bytes) { 0 <= max_bytes <= inputs.max_file_bytes }
 
 claim never uses files.read except [
   io.File.read_all,
@@ -166,8 +167,8 @@ fn check_destination(out: Path, filings: Path) {
 }
 
 fn read_bands(path: Path) -> Bands {
-  text = io.read_text(path, formats.max_file_bytes) catch e { fail refused("{e}") }
-  formats.parse_bands(text) catch e { fail refused("--bands: {e.reason}") }
+  text = io.read_text(path, inputs.max_file_bytes) catch e { fail refused("{e}") }
+  band_tables.parse_bands(text) catch e { fail refused("--bands: {e.reason}") }
 }
 
 // The registers are checked together, since their holdings end up in one.
@@ -260,9 +261,7 @@ fn read_surrenders(files: [cli.File]) -> (Set<Text>, Sources) {
 
 // An io.Error tidies and escapes its path, so the caller names the file as it was given.
 fn read_input(file: cli.File) -> Text {
-  io.read_text(file.path(), formats.max_file_bytes) catch e {
-    fail Invalid { reason: "{e.reason}" }
-  }
+  io.read_text(file.path(), inputs.max_file_bytes) catch e { fail Invalid { reason: "{e.reason}" } }
 }
 
 fn refused(message: Str) -> Failure { Failure { exit: :cannot_audit, message } }

@@ -3,8 +3,8 @@ import csv
 import json
 import system
 import time
-import ./filings { Channel, ChannelNumber, Filing }
-import ./formats { Invalid, Name }
+import ./filings { Channel, ChannelNumber, Filing, Name }
+import ./inputs { Invalid }
 import ./reports { filing_columns }
 import ./separation { Area, Metres, Site }
 import ./sheets

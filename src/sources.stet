@@ -1,6 +1,6 @@
 // Keeps track of which file each holding's name came from, for an option that's given many times.
 import json
-import ./formats { Invalid }
+import ./inputs { Invalid }
 
 // `origins` has each name, with its file's position in `files`. The files are named as they were
 // given.
