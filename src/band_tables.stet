@@ -26,24 +26,29 @@ pub fn parse_bands(text: Str) -> Bands {
   Bands { distances }
 }
 
-// With a spare column after the distance, the row FM,20,000 would decode as 20 metres. `text` has
-// been decoded, so it has both columns.
+// With a spare column after the distance, the row FM,20,000 would decode as 20 metres. Decoding
+// drops that column, so this looks at the cells as they're written.
 fn check_for_split_distances(text: Str) {
   var reader = csv.named_reader(text, ',')
-  band = reader.names.find_where(name => name.trim() == "band") else panic("it was decoded")
-  distance = reader.names.find_where(name => name.trim() == "coordination_distance")
-    else panic("it was decoded")
-  next = distance + 1
-  if next == band or next == reader.names.size { return }
-
+  columns = columns_at_risk(reader.names) else return
   while reader.next() {
-    if could_be_one_number(reader.row[distance], reader.row[next].trim()) {
-      subject = "the distance of the band {json.quote(reader.row[band].trim())}"
+    if could_be_one_number(reader.row[columns.distance], reader.row[columns.spare].trim()) {
+      subject = "the distance of the band {json.quote(reader.row[columns.band].trim())}"
       fail Invalid {
         reason: "{subject} seems to have a thousands separator, on line {reader.line}",
       }
     }
   }
+}
+
+data Columns { band: Size, distance: Size, spare: Size }
+
+// Returns none unless the distance is followed by a column that's ignored.
+fn columns_at_risk(header: [Text]) -> Columns? {
+  names = header.map(name => name.trim())
+  (band, distance) = (try names.find("band"), try names.find("coordination_distance"))
+  spare = distance + 1
+  if spare == band or spare == names.size { none } else { Columns { band, distance, spare } }
 }
 
 fn could_be_one_number(first: Str, second: Str) -> Bool {
