@@ -1,7 +1,8 @@
 // A licence filing, and the rules that compare two of them.
+import system
 import time
 import unicode
-import ./separation { Area, Metres, are_separated, is_far_enough }
+import ./separation { Area, Metres, Site, are_separated, is_far_enough }
 
 // Each band's coordination distance, by the band's name. An audit has one such table, and a filing
 // only names its band, so two filings for one channel can't disagree about the distance.
@@ -25,6 +26,27 @@ pub data Filing {
   channel: Channel,
   area: Area,
   filed: time.Date,
+}
+
+// Makes a filing from its name and its seven fields, as a form or a register's row gives them.
+pub fn Filing.new(
+  take name: Text,
+  take region: Text,
+  take band: Text,
+  channel: ChannelNumber,
+  easting: Int,
+  northing: Int,
+  radius: Metres,
+  filed: time.Date,
+) -> Filing {
+  Filing {
+    name_bytes: system.raw_name_bytes(name),
+    name,
+    region,
+    channel: Channel { band, number: channel },
+    area: Area { site: Site { easting, northing }, radius },
+    filed,
+  }
 }
 
 // The earlier date wins, and the name settles a tie.

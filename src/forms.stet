@@ -1,10 +1,9 @@
 // Reads a filing from its form, which is a JSON file.
 import json { Json }
-import system
 import time
-import ./filings { Bands, Channel, ChannelNumber, Filing, Name }
+import ./filings { Bands, ChannelNumber, Filing, Name }
 import ./inputs { Invalid }
-import ./separation { Area, Metres, Site }
+import ./separation { Metres }
 
 // Other fields, such as the licensee's name, are no concern of the audit, and are skipped.
 data Form is Json {
@@ -39,15 +38,6 @@ pub fn parse_filing(name: Str, contents: [u8], bands: Bands) -> Filing {
     fail Invalid { reason: "the band {json.quote(form.band)} isn't in the table of bands" }
   }
 
-  Filing {
-    name,
-    name_bytes: system.raw_name_bytes(name),
-    region: form.region,
-    channel: Channel { band: form.band, number: form.channel },
-    area: Area {
-      site: Site { easting: form.easting, northing: form.northing },
-      radius: form.radius,
-    },
-    filed: form.filed,
-  }
+  Form { region, band, channel, easting, northing, radius, filed } = take form
+  Filing.new(name, region, band, channel, easting, northing, radius, filed)
 }

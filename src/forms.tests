@@ -1,4 +1,6 @@
+import ./filings { Channel }
 import ./samples { filing_at, form_of, january, sample_bands }
+import ./separation { Area, Site }
 
 const form = """
   \{"region": "North", "band": "UHF", "channel": 21, "easting": -3, "northing": 4,

@@ -3,10 +3,10 @@ import csv
 import json
 import system
 import time
-import ./filings { Channel, ChannelNumber, Filing, Name }
+import ./filings { ChannelNumber, Filing, Name }
 import ./inputs { Invalid }
 import ./reports { filing_columns }
-import ./separation { Area, Metres, Site }
+import ./separation { Metres }
 import ./sheets
 
 // A slash would also make `clashes_with` ambiguous.
@@ -123,14 +123,8 @@ fn read_holding(reader: csv.Reader) -> Filing {
     fail Invalid { reason: "{e}" }
   }
 
-  holding = Filing {
-    name: row.filing,
-    name_bytes: system.raw_name_bytes(row.filing),
-    region: row.region,
-    channel: Channel { band: row.band, number: row.channel },
-    area: Area { site: Site { easting: row.easting, northing: row.northing }, radius: row.radius },
-    filed: row.filed,
-  }
+  Row { filing, region, band, channel, easting, northing, radius, filed } = take row
+  holding = Filing.new(filing, region, band, channel, easting, northing, radius, filed)
 
   // The reader also accepts spellings such as 007 and '007, which the new register would change.
   for column, cell in reports.cells_of(holding) {

@@ -1,4 +1,6 @@
+import ./filings { Channel }
 import ./samples { filing_at, header }
+import ./separation { Area }
 
 const row = "a.json,North,UHF,21,-5,0,10,2027-01-04"
 
