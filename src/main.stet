@@ -2,7 +2,6 @@
 //   [--register FILE]... [--surrendered FILE]... [--quarter YYYY-QN]
 import cli
 import file_details
-import file_trees
 import io
 import json
 import system
@@ -15,6 +14,7 @@ import ./quarters { Quarter }
 import ./registers
 import ./reports
 import ./rules { has_distinct_names, has_no_clash, is_right }
+import ./saving { save_reports }
 import ./sources { Sources }
 import ./standing { Standing }
 
@@ -44,6 +44,8 @@ table Exit     | code: u8 {
 }
 
 data Failure { exit: Exit, message: Text }
+
+fn refused(message: Str) -> Failure { Failure { exit: :cannot_audit, message } }
 
 // Reports are only saved for an audit that succeeded, and nothing else changes a file.
 claim before save_reports(_, _, decisions) { audit.audit_folder returned decisions }
@@ -142,7 +144,9 @@ fn run(options: Options) {
   bands = read_bands(options.bands.path())
   standing = read_standing(options, bands)
   decisions = decide(filings, bands, standing, options.quarter)
-  save_reports(out, standing, decisions)
+  save_reports(out, standing, decisions) catch e {
+    fail Failure { exit: :cannot_save, message: "can't create --out: {e}" }
+  }
 
   var counts = reports.summary(decisions) + "\n"
   if not options.registers.is_empty() {
@@ -157,13 +161,8 @@ fn run(options: Options) {
 
 // The next audit would take reports among the filings for a bad filing.
 fn check_destination(out: Path, filings: Path) {
-  is_among_filings = io.is_within(out, filings) catch e {
-    fail Failure { exit: :cannot_audit, message: "{e}" }
-  }
-
-  if is_among_filings {
-    fail Failure { exit: :cannot_audit, message: "--out is inside the folder of filings" }
-  }
+  is_among_filings = io.is_within(out, filings) catch e { fail refused("{e}") }
+  if is_among_filings { fail refused("--out is inside the folder of filings") }
 }
 
 fn read_bands(path: Path) -> Bands {
@@ -264,15 +263,13 @@ fn read_input(file: cli.File) -> Text {
   io.read_text(file.path(), inputs.max_file_bytes) catch e { fail Invalid { reason: "{e.reason}" } }
 }
 
-fn refused(message: Str) -> Failure { Failure { exit: :cannot_audit, message } }
-
 fn decide(filings: Path, bands: Bands, standing: Standing, quarter: Quarter?) -> List<Decision> {
   audit.audit_folder(filings, bands, standing, quarter) catch e {
     if e is FolderChanged(_) {
       fail refused("the folder of filings changed during the audit, so nothing was written")
     }
 
-    BadFilings(bad) = e else fail Failure { exit: :cannot_audit, message: "{e}" }
+    BadFilings(bad) = e else fail refused("{e}")
     for filing in bad.all {
       Log.line(complaint("{json.quote(filing.name)}: {filing.reason}"))
     }
@@ -280,52 +277,6 @@ fn decide(filings: Path, bands: Bands, standing: Standing, quarter: Quarter?) ->
     count = reports.count_of_filings(bad.all.size)
     fail Failure { exit: :bad_filings, message: "{count} can't be used, so nothing was written" }
   }
-}
-
-// The folder has to be new, and appears whole or not at all, so its reports come from one audit.
-fn save_reports(out: Path, standing: Standing, decisions: [Decision]) {
-  // Each report goes under its own name, and none is left out.
-  claim before add_report(_, name, text) {
-    (name == "register.csv" and text == reports.register(standing.holdings, decisions))
-      or (name == "rejections.csv" and text == reports.rejections(decisions))
-      or (name == "tally.csv" and text == reports.tally(decisions))
-  }
-
-  claim if succeeds {
-    add_report(name: "register.csv") returned _
-      and add_report(name: "rejections.csv") returned _
-      and add_report(name: "tally.csv") returned _
-  }
-
-  claim never uses file_trees.TreeWriter.add_file except [add_report]
-
-  // The save is never allowed to take over a folder, even an empty one, or to skip the sync.
-  claim before file_trees.save_tree_with(target, allowed, _) {
-    target == out
-      and not allowed.replace_target
-      and not allowed.allow_empty_target
-      and allowed.durable
-  }
-
-  // Nothing is removed to make room for it, or to tidy up after it.
-  claim never uses files except [file_trees.save_tree_with, file_trees.TreeWriter.add_file]
-  claim if succeeds { file_trees.save_tree_with returned _ }
-
-  options = system.TreeOptions { max_total_bytes: Size.largest(), mode: 0o666 }
-  file_trees.save_tree_with(out, options, (edit tree) => {
-    add_report(edit tree, "register.csv", reports.register(standing.holdings, decisions))
-    add_report(edit tree, "rejections.csv", reports.rejections(decisions))
-    add_report(edit tree, "tally.csv", reports.tally(decisions))
-  }) catch e {
-    fail Failure { exit: :cannot_save, message: "can't create --out: {e}" }
-  }
-}
-
-fn add_report(edit tree: file_trees.TreeWriter, name: Str, text: Str) {
-  claim before file_trees.TreeWriter.add_file(name: added) { added == name }
-  claim if succeeds { file_trees.TreeWriter.add_file returned _ }
-
-  tree.add_file(name, add => add(text))
 }
 
 fn complaint(message: Str) -> LogLine { "filing-audit: {system.unquoted_line(message)}" }
