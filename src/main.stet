@@ -8,15 +8,14 @@ import system
 import ./audit { BadFilings, FolderChanged }
 import ./band_tables
 import ./contest { Decision }
-import ./filings { Bands, Filing }
-import ./inputs { Invalid }
+import ./filings { Bands }
+import ./inputs
 import ./quarters { Quarter }
-import ./registers
 import ./reports
 import ./rules { has_distinct_names, has_no_clash, is_right }
 import ./saving { save_reports }
-import ./sources { Sources }
 import ./standing { Standing }
+import ./standing_files { has_parsed, is_as_read, read_standing }
 
 // Audits a folder of licence filings, and writes the register, the rejections and a tally.
 data Options {
@@ -62,27 +61,6 @@ claim before save_reports(_, standing, decisions) {
 
 // The standing holdings are those of the registers that were read, less just the surrendered ones.
 claim before save_reports(_, standing, _) { is_as_read(standing) }
-
-spec fn is_as_read(standing: Standing) -> Bool {
-  rows = rows_read()
-  rows.all_distinct(holding => holding.name)
-    and standing.holdings.all_distinct(holding => holding.name)
-    and standing.holdings == rows.filter(holding => lists_with(holding.name) == 0)
-    and standing.surrendered == rows.filter(holding => lists_with(holding.name) > 0)
-    and every name: Text {
-      lists_with(name) == 0 or (lists_with(name) == 1 and standing.lists(name))
-    }
-}
-
-// The rows of the registers that have been read so far, file by file.
-spec fn rows_read() -> [Filing] {
-  registers.parse_register.calls.flat_map(call => call.result else [])
-}
-
-// How many of the lists of surrenders that have been read so far have this name.
-spec fn lists_with(name: Text) -> Int {
-  registers.parse_surrenders.calls.count(call => call.result is some(names) and names.has(name))
-}
 
 // No file can use up memory by its size alone. These are the only ways that one is read.
 claim before io.File.read_all(_, max_bytes) { 0 <= max_bytes <= inputs.max_file_bytes }
@@ -130,19 +108,20 @@ fn run(options: Options) {
   claim before audit.audit_folder(_, _, standing, quarter) {
     quarter == options.quarter
       and (not options.registers.is_empty() or standing == Standing {})
-      and registers.parse_register.calls.size == options.registers.size
-      and registers.parse_surrenders.calls.size == options.surrendered.size
-      and registers.parse_register never failed
-      and registers.parse_surrenders never failed
+      and has_parsed(options.registers.size, options.surrendered.size)
   }
 
-  claim before read_registers(files) { files == options.registers }
-  claim before read_surrenders(files) { files == options.surrendered }
+  claim before read_standing(register_files, surrender_files, _) {
+    register_files == options.registers and surrender_files == options.surrendered
+  }
 
   (filings, out) = (options.filings.path(), options.out.path())
   check_destination(out, filings)
   bands = read_bands(options.bands.path())
-  standing = read_standing(options, bands)
+  standing = read_standing(options.registers, options.surrendered, bands) catch e {
+    fail refused(e.reason)
+  }
+
   decisions = decide(filings, bands, standing, options.quarter)
   save_reports(out, standing, decisions) catch e {
     fail Failure { exit: :cannot_save, message: "can't create --out: {e}" }
@@ -168,99 +147,6 @@ fn check_destination(out: Path, filings: Path) {
 fn read_bands(path: Path) -> Bands {
   text = io.read_text(path, inputs.max_file_bytes) catch e { fail refused("{e}") }
   band_tables.parse_bands(text) catch e { fail refused("--bands: {e.reason}") }
-}
-
-// The registers are checked together, since their holdings end up in one.
-fn read_standing(options: Options, bands: Bands) -> Standing {
-  claim if succeeds { is_as_read(result) and has_no_clash(result.holdings, bands) }
-
-  (register, held) = read_registers(options.registers)
-  (ended, listed) = read_surrenders(options.surrendered)
-  standing = Standing.of(register, ended) catch e {
-    fail refused(listed.about_holdings(e.names, e.reason))
-  }
-
-  standing.check(bands) catch e { fail refused(held.about_holdings(e.names, e.reason)) }
-  standing
-}
-
-// Returns the rows of all the files, in order.
-fn read_registers(files: [cli.File]) -> (List<Filing>, Sources) {
-  claim if succeeds {
-    result.0 == rows_read() and result.0.all_distinct(holding => holding.name)
-  }
-
-  claim if succeeds {
-    registers.parse_register.calls.size == files.size and registers.parse_register never failed
-  }
-
-  // Each file is read in its turn, and its own text is parsed.
-  claim before io.read_text(path, _) { path == files[registers.parse_register.calls.size].path() }
-  claim before registers.parse_register(text) {
-    last io.read_text returned contents and contents == text
-  }
-
-  var register = List<Filing>(), sources = Sources.new("--register")
-  for done, file in files {
-    invariant registers.parse_register.calls.size == done and registers.parse_register never failed
-    invariant register == rows_read() and register.all_distinct(holding => holding.name)
-    invariant every holding in register { sources.origins.has(holding.name) }
-
-    holdings = registers.parse_register(read_input(file)) catch e {
-      fail refused(sources.about_files([file.text()], e.reason))
-    }
-
-    sources.add(file.text(), holdings.map(holding => copy holding.name)) catch e {
-      fail refused(e.reason)
-    }
-
-    register.append(holdings)
-  }
-
-  (register, sources)
-}
-
-// Returns the names in all the files.
-fn read_surrenders(files: [cli.File]) -> (Set<Text>, Sources) {
-  claim if succeeds {
-    every name: Text {
-      lists_with(name) == if result.0.has(name) { 1 } else { 0 }
-    }
-  }
-
-  claim if succeeds {
-    registers.parse_surrenders.calls.size == files.size and registers.parse_surrenders never failed
-  }
-
-  claim before io.read_text(path, _) { path == files[registers.parse_surrenders.calls.size].path() }
-  claim before registers.parse_surrenders(text) {
-    last io.read_text returned contents and contents == text
-  }
-
-  var ended = Set<Text>(), sources = Sources.new("--surrendered")
-  for done, file in files {
-    invariant registers.parse_surrenders.calls.size == done
-      and registers.parse_surrenders never failed
-    invariant every name: Text {
-      lists_with(name) == if ended.has(name) { 1 } else { 0 }
-    }
-
-    invariant every name in ended { sources.origins.has(name) }
-
-    names = registers.parse_surrenders(read_input(file)) catch e {
-      fail refused(sources.about_files([file.text()], e.reason))
-    }
-
-    sources.add(file.text(), names.keys()) catch e { fail refused(e.reason) }
-    ended.add_all(names)
-  }
-
-  (ended, sources)
-}
-
-// An io.Error tidies and escapes its path, so the caller names the file as it was given.
-fn read_input(file: cli.File) -> Text {
-  io.read_text(file.path(), inputs.max_file_bytes) catch e { fail Invalid { reason: "{e.reason}" } }
 }
 
 fn decide(filings: Path, bands: Bands, standing: Standing, quarter: Quarter?) -> List<Decision> {

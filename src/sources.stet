@@ -32,6 +32,12 @@ pub fn Sources.add(edit self, file: Str, names: [Text]) {
   }
 }
 
+pub fn Sources.names(self) -> Set<Text> {
+  claim every name: Text { result.has(name) == @origins.has(name) }
+
+  Set.of(@origins.keys())
+}
+
 // Returns a message that names the files which `names` came from, in the same order.
 pub fn Sources.about_holdings(self, names: [Text], reason: Str) -> Text {
   var places = names.map(name => @origins[name])
