@@ -1,38 +1,21 @@
 // Audits a folder. A worker on each core reads and checks filings. Once all of them are read,
 // they're submitted to the owner in order.
 import cores
-import file_details
 import io
 import server/mailbox
 import ./admissions { Admissions }
 import ./contest { Decision }
+import ./entries { BadFiling, Finding, check_entry, is_hidden }
 import ./filings { Bands, Filing, comes_first }
 import ./forms
-import ./inputs { Invalid }
-import ./listings { Listing }
+import ./listings { FolderChanged, Listing }
 import ./occupancy
-import ./quarters { Quarter, is_in_quarter }
+import ./quarters { Quarter, is_in_scope }
 import ./rules { has_distinct_names, is_right }
 import ./standing { Standing }
 
-pub data BadFiling { name: Text, reason: Text }
-
 // Leaving a filing out could give its channel to a later one, so one bad filing fails the audit.
 pub data BadFilings { all: List<BadFiling> }
-
-// The decisions might be right for no version of the folder, and so might a list of bad filings.
-pub data FolderChanged {}
-
-// What a worker found in one of the folder's entries.
-type Finding = good(Filing) | bad(BadFiling) | skipped
-
-fn Finding.filing(self) -> Filing? {
-  if self is :good(filing) { filing } else { none }
-}
-
-fn Finding.problem(self) -> BadFiling? {
-  if self is :bad(problem) { problem } else { none }
-}
 
 // Returns a decision for each filing in `folder`, in order of precedence.
 pub fn audit_folder(
@@ -50,9 +33,7 @@ pub fn audit_folder(
   }
 
   // No filing from outside the quarter gets to win a clash.
-  claim before admissions.submit(sent) {
-    if quarter is some(audited) { is_in_quarter(sent.filed, audited) }
-  }
+  claim before admissions.submit(sent) { is_in_scope(sent.filed, quarter) }
 
   // What's submitted is just as it was parsed, and no entry's filing is left out.
   claim before admissions.submit(sent) { forms.parse_filing returned sent }
@@ -64,7 +45,8 @@ pub fn audit_folder(
     }
   }
 
-  // Each entry in the folder is decided once, unless it's hidden, and nothing else is.
+  // Each entry in the folder is decided once, unless it's hidden, and nothing else is. The dot is
+  // spelled out so that a slip in `is_hidden` can't change the claim too.
   claim if succeeds {
     any io.list_names(path) returned listed {
       path == folder
@@ -90,7 +72,7 @@ pub fn audit_folder(
     (_, index) = admissions.with_owner(bands, standing.holdings, () => submit_in_order(filings))
     decisions = index.decisions()
     check_unchanged(listing, [], bands)
-    names = listing.names.filter(name => not name.starts_with("."))
+    names = listing.names.filter(name => not is_hidden(name))
     if not decides_each_once(decisions, names) { panic("a filing was lost or decided twice") }
     decisions
   }
@@ -118,9 +100,7 @@ fn check_entries(
   }
 
   claim if succeeds {
-    every filing in result {
-      if quarter is some(audited) { is_in_quarter(filing.filed, audited) }
-    }
+    every filing in result { is_in_scope(filing.filed, quarter) }
   }
 
   findings = cores.map(listing.names, name => check_entry(listing, name, bands, taken, quarter))
@@ -140,7 +120,7 @@ fn check_entries(
   prove every finding in findings { finding is not :bad(_) }
   filings = findings.filter_map(Finding.filing)
   prove every finding in findings {
-    if finding is :good(found) and quarter is some(audited) { is_in_quarter(found.filed, audited) }
+    if finding is :good(found) { is_in_scope(found.filed, quarter) }
   }
 
   filings
@@ -155,10 +135,9 @@ fn check_unchanged(listing: Listing, bad_filings: [BadFiling], bands: Bands) {
 
   bad_names = Set.of(bad_filings.map(bad => copy bad.name))
   for name in listing.changes(latest) {
-    is_clutter = name.starts_with(".")
-      and not bad_names.has(name)
-      and check_entry(latest, name, bands, Set(), none) is :skipped
-    if not is_clutter { fail FolderChanged {} }
+    if bad_names.has(name) or not entries.is_skipped(listing.folder, name, bands) {
+      fail FolderChanged {}
+    }
   }
 }
 
@@ -195,75 +174,4 @@ fn decides_each_once(decisions: [Decision], names: [Text]) -> Bool {
   }
 
   decisions.map(decision => copy decision.filing.name).sorted() == names.sorted()
-}
-
-// Returns a problem and doesn't fail with it, so that the other workers go on to find the rest.
-fn check_entry(
-  listing: Listing,
-  name: Str,
-  bands: Bands,
-  taken: Set<Text>,
-  quarter: Quarter?,
-) -> Finding {
-  // What's found is this entry's filing, just as it was parsed.
-  claim if succeeds and result is :good(found) {
-    found.name == name and forms.parse_filing returned found
-  }
-
-  claim if succeeds and result is :good(found) and quarter is some(audited) {
-    is_in_quarter(found.filed, audited)
-  }
-
-  claim if succeeds and taken.has(name) { result is :bad(_) }
-
-  // An entry that holds a filing is never skipped, whatever its name.
-  claim if succeeds and result is :skipped { forms.parse_filing never returned _ }
-
-  if taken.has(name) {
-    return refusal(name, "has the name of a holding in the register")
-  }
-
-  is_hidden = name.starts_with(".")
-  contents = read_entry(listing, name) catch e {
-    return match e {
-      // Other programs leave hidden files, and an editor's lock is a link that leads nowhere.
-      Invalid(_) | io.Error { reason: :missing, .. } if is_hidden => :skipped
-      Invalid(invalid) => refusal(name, invalid.reason)
-      io.Error(failure) => refusal(name, "{failure.reason}")
-      FolderChanged(changed) => fail changed
-    }
-  }
-
-  filing = forms.parse_filing(name, contents, bands) catch e {
-    if not is_hidden { return refusal(name, e.reason) }
-    if not forms.has_filing_field(contents) { return :skipped }
-    return refusal(name, "looks like a filing, but its name begins with a dot")
-  }
-
-  // It may be a real filing, or a copy that would beat its original, so the auditor has to say.
-  if is_hidden {
-    return refusal(name, "is a filing, but its name begins with a dot")
-  }
-
-  if quarter is some(audited) and not audited.has(filing.filed) {
-    return refusal(name, "is dated {filing.filed}, which is outside {audited}")
-  }
-
-  :good(filing)
-}
-
-fn refusal(name: Str, reason: Str) -> Finding { :bad(BadFiling { name, reason }) }
-
-fn read_entry(listing: Listing, name: Str) -> List<u8> {
-  // Reading a named pipe would wait forever.
-  file = file_details.open_regular_file("{listing.folder}/{name}") catch e {
-    if e.reason is :is_folder | :not_file { fail Invalid { reason: "isn't a file" } }
-    fail e
-  }
-
-  // A folder that's swapped for a while, and then swapped back, would look the same at the end.
-  if not name.starts_with(".") and not listing.has(name, file) { fail FolderChanged {} }
-  file.read_all(inputs.max_file_bytes) catch io.Error { reason: :too_large, .. } {
-    fail Invalid { reason: "is larger than {inputs.max_file_mib} MiB" }
-  }
 }

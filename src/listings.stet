@@ -5,6 +5,9 @@ import io
 import system { FileTime }
 import unix
 
+// The decisions might be right for no version of the folder, and so might a list of bad filings.
+pub data FolderChanged {}
+
 // A file's stamp differs once it's rewritten or replaced. `changed` is there because a program can
 // put `modified` back, as `cp -p` does.
 data Stamp { device: Int, inode: Int, size: Int, modified: FileTime, changed: FileTime }

@@ -5,11 +5,12 @@ import file_details
 import io
 import json
 import system
-import ./audit { BadFilings, FolderChanged }
+import ./audit { BadFilings }
 import ./band_tables
 import ./contest { Decision }
 import ./filings { Bands }
 import ./inputs
+import ./listings { FolderChanged }
 import ./quarters { Quarter }
 import ./reports
 import ./rules { has_distinct_names, has_no_clash, is_right }

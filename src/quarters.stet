@@ -31,6 +31,11 @@ pub spec fn is_in_quarter(date: time.Date, quarter: Quarter) -> Bool {
   }
 }
 
+// An audit that's given no quarter accepts any date.
+pub spec fn is_in_scope(date: time.Date, quarter: Quarter?) -> Bool {
+  if quarter is some(audited) { is_in_quarter(date, audited) } else { true }
+}
+
 pub fn Quarter.has(self, date: time.Date) -> Bool {
   claim result == is_in_quarter(date, self)
 

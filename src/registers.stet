@@ -3,6 +3,7 @@ import csv
 import json
 import system
 import time
+import ./entries { is_hidden }
 import ./filings { ChannelNumber, Filing, Name }
 import ./inputs { Invalid }
 import ./reports { filing_columns }
@@ -14,7 +15,7 @@ type FilingName = Text where is_filing_name(it), "isn't a name that a filing cou
 
 fn is_filing_name(name: Str) -> Bool {
   bytes = system.encode_file_name(name) else return false
-  system.FileName.of(bytes) is not none and not name.starts_with(".")
+  system.FileName.of(bytes) is not none and not is_hidden(name)
 }
 
 data Row is csv.Csv {
