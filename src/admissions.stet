@@ -1,21 +1,25 @@
-// The one task that owns the occupancy index, and the call by which workers reach it.
+// The one task that owns the occupancy index, and the call that submits a filing to it.
+//
+// A real audit has one caller, which submits in date order and ignores the answers. SPEC.md
+// describes many callers at once, in any order, so the owner serves those too. Only the tests call
+// it that way.
 import tasks
 import server/mailbox
 import ./filings { Bands, Filing }
 import ./occupancy { Index }
 
-// It's locked so that it can be called from any core.
+// It's locked so that concurrent callers may be on any core.
 pub locked port Admissions = mailbox.Mailbox<Filing, Bool>
 
-// Returns true if `filing` is admitted for now. An earlier one that arrives later may evict it.
+// Returns true if `filing` is admitted, which is final unless an earlier one is submitted later.
 pub fn submit(take filing: Filing) -> Bool { mailbox.call(Admissions, filing) }
 
-// Runs `workers` beside the owner, and returns their result with the final index. The owner shows
+// Runs `submit_all` beside the owner, and returns its result with the final index. The owner shows
 // the index to `watch` after each call, so that tests can see it partway.
 pub fn with_owner<R: Owned, E>(
   bands: Bands,
   standing: [Filing],
-  workers: fn() -> R fails E,
+  submit_all: fn() -> R fails E,
   watch: concurrent fn(Index) = watch_nothing,
 ) -> (R, Index) {
   claim if succeeds {
@@ -24,7 +28,7 @@ pub fn with_owner<R: Owned, E>(
 
   tasks.all(
     () => {
-      result = workers()
+      result = submit_all()
       Admissions.close()
       result
     },

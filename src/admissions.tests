@@ -89,7 +89,7 @@ test "concurrent calls get the answers of some sequential order" {
 
 type GaveUp {}
 
-test "the owner stops when the workers fail" {
+test "the owner stops when its caller fails" {
   expect with_owner(sample_bands, [], () => {
     if submit(filing_at("a", 0, day: 1)) { fail GaveUp {} }
   }) fails GaveUp {}

@@ -1,5 +1,5 @@
 // Audits a folder. A worker on each core reads and checks filings. Once all of them are read,
-// they're submitted to the owner in order.
+// one task submits them in date order to the owner of the index.
 import cores
 import io
 import server/mailbox

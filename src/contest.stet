@@ -1,13 +1,17 @@
-// The filings for one channel, and which of them hold it. Filings may arrive in any order, and
-// after each one the holdings are those that date order would give, on top of the standing ones.
+// The filings for one channel, and which of them hold it. After each one is entered, the holdings
+// are those that date order would give, on top of the standing ones.
+//
+// A real audit enters them in date order, so each goes at the end and nothing is ever evicted.
+// SPEC.md lets them arrive in any order, with an earlier filing evicting a later one. So that works
+// too, in `admit_and_revisit_later`, and the claims and tests cover every order.
 import ./filings { Filing, comes_first, too_close }
 import ./rules { is_right_for_channel, names_in_the_way, names_too_close }
 import ./separation { Metres }
 
 part proofs/contest
 
-// Rejected filings are kept, since one gets the channel after all if the holding in its way is
-// evicted.
+// Rejected filings are kept for their decisions. Out of date order, one may also get the channel
+// after all, if the holding in its way is evicted.
 pub type Contest {
   pub readonly distance: Metres,        // the band's coordination distance
   pub readonly standing: List<Filing>,  // holdings from earlier audits, which beat every filing
@@ -65,7 +69,7 @@ pub fn Contest.new(distance: Metres, take standing: List<Filing>) -> Contest {
   Contest { distance, standing, filings: [], is_admitted: [] }
 }
 
-// Returns true if `filing` is admitted for now. An earlier one that arrives later may evict it.
+// Returns true if `filing` is admitted, which is final unless an earlier one is entered later.
 pub fn Contest.enter(edit self, take filing: Filing) -> Bool {
   // No filing is lost or repeated.
   claim is_permutation(@filings, old @filings + [old filing])
@@ -80,7 +84,7 @@ pub fn Contest.enter(edit self, take filing: Filing) -> Bool {
   @is_admitted.insert(place, false)
   if is_blocked(@standing, @filings, @is_admitted, @distance, place) { return false }
 
-  admit(@standing, @filings, edit @is_admitted, @distance, place)
+  admit_and_revisit_later(@standing, @filings, edit @is_admitted, @distance, place)
   true
 }
 
@@ -108,10 +112,11 @@ fn is_blocked(
   false
 }
 
-// Admits `newcomer`, and passes on the effects. It evicts later holdings, which frees filings that
-// they had blocked, which may evict others in turn. A filing only affects those after it, so one
-// pass settles them all.
-fn admit(
+// Admits `newcomer`, and decides again the filings that are dated after it. A real audit has none
+// yet, so its loop never runs. Otherwise the newcomer evicts later holdings, which frees filings
+// that they had blocked, which may evict others in turn. A filing only affects those after it, so
+// one pass settles them all.
+fn admit_and_revisit_later(
   standing: [Filing],
   filings: [Filing],
   edit is_admitted: [Bool],

@@ -48,7 +48,7 @@ pub fn Index.new(take bands: Bands, standing: [Filing]) -> Index {
   Index { bands, contests, standing: proof_only(standing), submitted: proof_only([]) }
 }
 
-// Returns true if `filing` is admitted for now. An earlier one that arrives later may evict it.
+// Returns true if `filing` is admitted, which is final unless an earlier one is submitted later.
 pub fn Index.submit(edit self, take filing: Filing) -> Bool {
   require @bands.distances.has(filing.channel.band)
   claim identical(@bands, old @bands) and @submitted == old @submitted + [old filing]
