@@ -187,7 +187,6 @@ pub fn Contest.decisions(self) -> List<Decision> {
   }
 
   // A rejection names only standing or earlier holdings that are too close, and it names them all.
-  claim every place in 0..@filings.size { names_its_clashes(self, place, result[place].clashes) }
   claim is_right_for_channel(result, @standing, @distance)
 
   var decisions = List<Decision>()
@@ -199,49 +198,21 @@ pub fn Contest.decisions(self) -> List<Decision> {
   decisions
 }
 
-pub spec fn names_its_clashes(contest: Contest, place: Int, names: [Text]) -> Bool {
-  if not 0 <= place < contest.filings.size { return false }
-  standing = names_too_close(contest.standing, contest.filings[place], contest.distance)
-  (every name in names {
-    standing.has(name) or any earlier in 0..place {
-      blocks(contest, earlier, place) and contest.filings[earlier].name == name
-    }
-  })
-    and (every name in standing { names.has(name) })
-    and every earlier in 0..place {
-      if blocks(contest, earlier, place) { names.has(contest.filings[earlier].name) }
-    }
-}
-
-pub spec fn blocks(contest: Contest, earlier: Int, place: Int) -> Bool {
-  0 <= earlier < place < contest.filings.size
-    and contest.is_admitted[earlier]
-    and too_close(contest.filings[earlier], contest.filings[place], contest.distance)
-}
-
 fn Contest.clashes_of(self, place: Size) -> List<Text> {
   require place < @filings.size
   claim result.is_empty() == @is_admitted[place]
-  claim names_its_clashes(self, place, result)
   claim result == blocking_names(self, place, place)
 
   if @is_admitted[place] { return [] }
   var names = @standing
     .filter(holding => holding.is_too_close_to(@filings[place], @distance))
     .map(holding => copy holding.name)
-  spec standing = names_too_close(@standing, @filings[place], @distance)
-  prove names == standing
+  prove names == names_too_close(@standing, @filings[place], @distance)
   for earlier in 0..place {
     invariant names.is_empty()
       == (is_clear_of(@standing, @filings[place], @distance)
         and every done in 0..earlier { not blocks(self, done, place) })
     invariant names == blocking_names(self, place, earlier)
-    invariant every name in names {
-      standing.has(name)
-        or any done in 0..earlier { blocks(self, done, place) and @filings[done].name == name }
-    }
-
-    invariant every name in standing { names.has(name) }
 
     if @is_admitted[earlier] and @filings[earlier].is_too_close_to(@filings[place], @distance) {
       names.push(@filings[earlier].name)

@@ -1,11 +1,18 @@
 // Why the decisions that are read off a contest are right for its channel.
 part of contest
 
-spec fn has_same_standings(contest: Contest, decisions: [Decision]) -> Bool {
+// There's one decision for each of the contest's filings, and it's admitted just as it is there.
+spec fn follows_contest(contest: Contest, decisions: [Decision]) -> Bool {
   decisions.size == contest.filings.size and every place in 0..decisions.size {
     decisions[place].filing == contest.filings[place]
       and decisions[place].is_admitted() == contest.is_admitted[place]
   }
+}
+
+spec fn blocks(contest: Contest, earlier: Int, place: Int) -> Bool {
+  0 <= earlier < place < contest.filings.size
+    and contest.is_admitted[earlier]
+    and too_close(contest.filings[earlier], contest.filings[place], contest.distance)
 }
 
 // The names of the standing holdings, and of those among the first `count` filings, that block the
@@ -27,7 +34,7 @@ proof fn blocking_names_are_in_the_way(
   count: Int,
 ) {
   require 0 <= count <= place < contest.filings.size == decisions.size
-  require has_same_standings(contest, decisions)
+  require follows_contest(contest, decisions)
   claim blocking_names(contest, place, count) == names_in_the_way(
     contest.standing,
     decisions[..count],
@@ -41,7 +48,7 @@ proof fn blocking_names_are_in_the_way(
 }
 
 proof fn decisions_are_right(contest: Contest, decisions: [Decision]) {
-  require has_same_standings(contest, decisions)
+  require follows_contest(contest, decisions)
   require every place in 0..decisions.size {
     decisions[place].clashes == blocking_names(contest, place, place)
   }
