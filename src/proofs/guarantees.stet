@@ -1,4 +1,4 @@
-// The inductions behind the guarantees about a list of decisions.
+// The lemmas and inductions behind the guarantees.
 part of guarantees
 
 proof fn clashes_are_earlier_holdings(
@@ -73,7 +73,7 @@ proof fn registers_agree_so_far(
 ) {
   require is_right(decisions, standing, bands), 0 <= count <= decisions.size
   claim standing + admitted_filings(decisions[..count])
-    == plain_register(standing, filings_of(decisions[..count]), bands)
+    == one_by_one_nationwide(standing, filings_of(decisions[..count]), bands)
 
   if count > 0 {
     registers_agree_so_far(decisions, standing, bands, count - 1)
@@ -84,10 +84,10 @@ proof fn registers_agree_so_far(
 
 proof fn register_grows(standing: [Filing], earlier: [Decision], last: Decision, bands: Bands) {
   require standing + admitted_filings(earlier)
-    == plain_register(standing, filings_of(earlier), bands)
+    == one_by_one_nationwide(standing, filings_of(earlier), bands)
   require last.clashes == names_for(standing, earlier, last.filing, bands)
   claim standing + admitted_filings(earlier + [last])
-    == plain_register(standing, filings_of(earlier + [last]), bands)
+    == one_by_one_nationwide(standing, filings_of(earlier + [last]), bands)
 
   members_of_names(standing, earlier, last.filing, bands)
   prove last.is_admitted()
@@ -112,4 +112,63 @@ proof fn same_decisions(
   claim a[..count] == b[..count]
 
   if count > 0 { same_decisions(a, b, standing, bands, count - 1) }
+}
+
+proof fn one_by_one_makes_no_clash(standing: [Filing], filings: [Filing], bands: Bands) {
+  require has_no_clash(standing, bands)
+  claim has_no_clash(one_by_one_nationwide(standing, filings, bands), bands)
+
+  if filings.size > 0 {
+    one_by_one_makes_no_clash(standing, filings[..filings.size - 1], bands)
+  }
+}
+
+proof fn admitting_in_two_parts(
+  standing: [Filing],
+  first: [Filing],
+  second: [Filing],
+  bands: Bands,
+) {
+  claim one_by_one_nationwide(one_by_one_nationwide(standing, first, bands), second, bands)
+    == one_by_one_nationwide(standing, first + second, bands)
+
+  if second.size > 0 {
+    admitting_in_two_parts(standing, first, second[..second.size - 1], bands)
+  }
+}
+
+proof fn only_one_order(a: [Filing], b: [Filing]) {
+  require is_permutation(a, b), in_date_order(a), in_date_order(b)
+  require every i in 0..a.size {
+    every j in 0..i { a[i].name_bytes != a[j].name_bytes }
+  }
+
+  claim a == b
+
+  permutation_sorted(a, b, (x, y) => comes_first(x, y))
+}
+
+proof fn channels_agree_so_far(contest: Contest, count: Int) {
+  require 0 <= count <= contest.filings.size
+  claim contest.standing + holdings(contest, count)
+    == one_by_one_on_channel(contest.standing, contest.filings[..count], contest.distance)
+  claim every place in 0..count {
+    if contest.is_admitted[place] { holdings(contest, count).has(contest.filings[place]) }
+  }
+
+  claim every holding in holdings(contest, count) {
+    any place in 0..count {
+      contest.is_admitted[place] and contest.filings[place] == holding
+    }
+  }
+
+  if count > 0 { channels_agree_so_far(contest, count - 1) }
+}
+
+proof fn same_admissions(a: Contest, b: Contest, count: Int) {
+  require a.distance == b.distance, a.standing == b.standing
+  require a.filings == b.filings, 0 <= count <= a.filings.size
+  claim every place in 0..count { a.is_admitted[place] == b.is_admitted[place] }
+
+  if count > 0 { same_admissions(a, b, count - 1) }
 }
