@@ -123,6 +123,8 @@ fn run(options: Options) {
     fail refused(e.reason)
   }
 
+  // Without this step, the rule on what's saved needs a long search.
+  prove is_as_read(standing)
   decisions = decide(filings, bands, standing, options.quarter)
   save_reports(out, standing, decisions) catch e {
     fail Failure { exit: :cannot_save, message: "can't create --out: {e}" }
