@@ -152,8 +152,6 @@ pub proof fn arrival_order_is_ignored(a: Contest, b: Contest) {
 
   claim a.filings == b.filings and a.is_admitted == b.is_admitted
 
-  prove a.filings == b.filings by { only_one_order(a.filings, b.filings) }
-
   same_admissions(a, b, a.filings.size)
 }
 

@@ -90,9 +90,8 @@ pub fn Index.decisions(self) -> List<Decision> {
 
   var decisions = List<Decision>()
   for channel, contest in @contests {
-    // Each channel so far is right by itself, and no channel comes up twice.
+    // Each channel so far is right by itself.
     invariant is_right_by_channel(decisions, @standing, @bands)
-    invariant every decision in decisions { not _rest.has(decision.filing.channel) }
 
     channel_decisions = contest.decisions()
     proof adding_a_channel(decisions, channel_decisions, channel, @standing, @bands)

@@ -48,7 +48,6 @@ pub fn parse_register(text: Str) -> List<Filing> {
   while next_row(edit reader) {
     invariant every holding in holdings { names.has(holding.name) }
     invariant csv.table_of(reader.remaining(), ',') == rows[holdings.size + 1..]
-    invariant every place, holding in holdings { is_read_from(holding, rows[place + 1]) }
 
     holding = read_holding(reader)
     prove is_read_from(holding, rows[holdings.size + 1])

@@ -95,10 +95,6 @@ fn find_clash(rivals: [Filing], distance: Metres) -> (Text, Text)? {
     }
 
     reach = holding.area.east_edge() + distance
-    prove every other in swept {
-      if other.area.west_edge() > reach { not too_close(holding, other, distance) }
-    }
-
     for later in place + 1..swept.size {
       invariant every done in place + 1..later { not too_close(holding, swept[done], distance) }
 

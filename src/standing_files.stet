@@ -8,7 +8,8 @@ import ./rules { has_no_clash }
 import ./sources { Sources }
 import ./standing { Standing }
 
-// The standing holdings are those of the registers that were read, less just the surrendered ones.
+// The holdings are the rows that have been read, split by whether a list has their name. No name is
+// in two rows or two lists, and each listed one is in a row.
 pub spec fn is_as_read(standing: Standing) -> Bool {
   rows = rows_read()
   rows.all_distinct(holding => holding.name)

@@ -67,32 +67,12 @@ proof fn merging_keeps_a_channel(merged: [Decision], unsorted: [Decision], chann
   require is_in_order(merged), has_distinct_names(merged)
   claim identical(on_channel(merged, channel), on_channel(unsorted, channel))
 
-  permutation_filter(unsorted, merged, decision => decision.filing.channel == channel)
-  channel_stays_in_order(merged, channel)
-
   // With no ties, a channel's decisions have only one order, so the merge can't have changed it.
   permutation_sorted(
     on_channel(unsorted, channel),
     on_channel(merged, channel),
     (a, b) => comes_first(a.filing, b.filing),
   )
-}
-
-spec fn is_strictly_in_order(decisions: [Decision]) -> Bool {
-  every later in 0..decisions.size {
-    every earlier in 0..later {
-      comes_first(decisions[earlier].filing, decisions[later].filing)
-    }
-  }
-}
-
-proof fn channel_stays_in_order(decisions: [Decision], channel: Channel) {
-  require is_strictly_in_order(decisions)
-  claim is_strictly_in_order(on_channel(decisions, channel))
-
-  if decisions.size > 0 {
-    channel_stays_in_order(decisions[..decisions.size - 1], channel)
-  }
 }
 
 proof fn right_at(decisions: [Decision], place: Int, standing: [Filing], distance: Int) {

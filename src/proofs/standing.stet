@@ -37,15 +37,8 @@ proof fn one_channel(holdings: [Filing], channel: Channel, bands: Bands) {
     one_channel(earlier, channel, bands)
     rivals = holdings_on(earlier, channel)
     if last.channel == channel {
-      one_more(rivals, last, distance)
       prove (every other in earlier { not clash(other, last, bands) })
         == every other in rivals { not too_close(other, last, distance) }
     }
   }
-}
-
-proof fn one_more(rivals: [Filing], last: Filing, distance: Int) {
-  claim are_apart(rivals + [last], distance)
-    == (are_apart(rivals, distance)
-      and every other in rivals { not too_close(other, last, distance) })
 }
