@@ -23,7 +23,7 @@ Filings:
 - A channel is a whole number from 0 up. A radius or a distance may be 0, and a coordinate may be negative.
 - Channels are numbered within a band, so channel 21 in one band never clashes with channel 21 in another.
 - Bands and regions are compared as they're spelled, and there's no list of regions. A blank band or region, a region with a space at either end, and one with half of a surrogate pair, such as `\ud800`, are refused.
-- If two clashing filings have the same date, the file name that sorts first, byte by byte, wins. That holds for a name that isn't UTF-8 too, though the reports show a private-use character for each bad byte.
+- If a file's name isn't UTF-8, the reports show a private-use character for each bad byte. Ties still go by the name's own bytes.
 - A filing or a table of bands over 64 MiB is refused.
 - `--quarter` needs a capital Q, and doesn't limit the dates of standing holdings.
 

@@ -1,0 +1,2 @@
+filing,reason
+colne.json,expired
